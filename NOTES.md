@@ -1,0 +1,20 @@
+# Notes
+
+## Open questions about the spec
+- **What if arrival times go backward?** The spec doesn't say. The call fails and changes nothing,
+  since judging the packet at a later time could spend tokens that weren't there when it arrived.
+  So one timestamp far in the future makes every earlier one after it fail.
+- **May the maximum packet be larger than the burst?** It may, since that's where borrowing helps
+  most. A strict bucket can never hold enough for a packet above its burst, and calls it too large.
+- **Does a new bucket start full?** It does.
+
+## Rules that must always hold
+1. I get exactly the rate that I set, however often or seldom I ask: no split of an interval gains
+   or loses any part of a token.
+2. However long the link is idle, the balance never exceeds the burst size.
+3. Unless I chose borrowing, a packet conforms exactly when the bucket holds its full size, and the
+   balance is never negative.
+4. If I chose borrowing, I never owe more than one maximum packet.
+5. While I owe anything, nothing conforms. Once the balance is back to zero, packets conform again.
+6. A packet that conforms costs exactly its size, and one that doesn't costs nothing.
+7. If I forbid borrowing, a program that turns it on doesn't build.
