@@ -1,0 +1,94 @@
+const second = 1_000_000_000
+
+// One token is earned in each millisecond.
+const link = Limits { rate: 1000, burst: 3000, max_packet: 1500 }
+
+// Returns a strict bucket that's empty at time 0.
+fn drained(limits: Limits) -> Bucket {
+  var bucket = Bucket(limits, 0)
+  while bucket.balance() > 0 {
+    _ = bucket.admit(min(bucket.balance(), limits.max_packet), 0)
+  }
+
+  bucket
+}
+
+test "a new bucket lets one burst through at once, and no more" {
+  var bucket = Bucket(link, 0)
+  expect bucket.balance() == 3000
+  expect bucket.admit(1500, 0) == :conforms
+  expect bucket.admit(1500, 0) == :conforms
+  expect bucket.admit(1, 0) == :too_early
+  expect bucket.balance() == 0
+}
+
+test "a packet conforms from the nanosecond at which the bucket holds its size" {
+  var bucket = drained(Limits { ..link, rate: 3 })
+  expect bucket.admit(1, 333_333_333) == :too_early
+  expect bucket.admit(1, 333_333_334) == :conforms
+  expect bucket.admit(1, 666_666_666) == :too_early
+  expect bucket.admit(1, 666_666_667) == :conforms
+  expect bucket.admit(1, second - 1) == :too_early
+  expect bucket.admit(1, second) == :conforms
+}
+
+test "a packet that's refused costs nothing" {
+  var bucket = drained(link)
+  expect bucket.admit(1001, second) == :too_early
+  expect bucket.admit(1501, second) == :too_large
+  expect bucket.admit(1000, second) == :conforms
+}
+
+test "a packet above the burst is too large, even if it's within the maximum" {
+  var bucket = Bucket(Limits { ..link, burst: 1000 }, 0)
+  expect bucket.admit(1001, 0) == :too_large
+  expect bucket.admit(1000, 0) == :conforms
+}
+
+test "an empty packet conforms in an empty bucket" {
+  var bucket = drained(link)
+  expect bucket.admit(0, 0) == :conforms
+}
+
+test "refills that are each less than a token add up exactly" {
+  var bucket = drained(Limits { ..link, rate: 7, period_ns: 1000 })
+  for now in 1..=9999 { bucket.refill(now) }
+  expect bucket.balance() == 69
+  bucket.refill(10_000)
+  expect bucket.balance() == 70
+}
+
+test "a full bucket saves up nothing, not even part of a token" {
+  var bucket = Bucket(Limits { rate: 1, burst: 1, max_packet: 1 }, 0)
+  expect bucket.admit(1, 100 * second - 1) == :conforms
+  expect bucket.admit(1, 101 * second - 2) == :too_early
+  expect bucket.admit(1, 101 * second - 1) == :conforms
+}
+
+test "a rate of zero never refills" {
+  var bucket = drained(Limits { ..link, rate: 0 })
+  expect bucket.admit(1, Int.max_value()) == :too_early
+}
+
+test "a time that goes back fails, and changes nothing" {
+  var bucket = Bucket(link, 5)
+  expect bucket.admit(1501, 10) == :too_large
+  before = bucket
+  expect bucket.admit(1, 9) fails TimeWentBack { given_ns: 9, latest_ns: 10 }
+  expect bucket.refill(9) fails TimeWentBack { given_ns: 9, latest_ns: 10 }
+  expect bucket == before
+  expect bucket.admit(1, 10) == :conforms
+}
+
+expect "{TimeWentBack { given_ns: 9, latest_ns: 10 }}" == "the time went back from 10 ns to 9 ns"
+
+test "the largest limits work across the longest interval" {
+  most = Int.max_value()
+  limits = Limits { rate: most, burst: most, max_packet: most, period_ns: most }
+  var bucket = Bucket(limits, Int.min_value())
+  expect bucket.admit(most, Int.min_value()) == :conforms
+  expect bucket.admit(2, Int.min_value() + 1) == :too_early
+  expect bucket.balance() == 1
+  bucket.refill(most)
+  expect bucket.balance() == most
+}
