@@ -14,7 +14,7 @@ pub fn split_refill_equals_whole(start: Bucket, stops_ns: [Int], end_ns: Int) ->
   var whole = copy start, split = copy start
   whole.refill(end_ns)
   for at, stop in stops_ns {
-    invariant split.limits == start.limits
+    invariant split.limits == start.limits and split.may_borrow == start.may_borrow
     invariant split.latest_ns == if at == 0 { start.latest_ns } else { stops_ns[at - 1] }
     invariant split.exact_balance() == start.balance_at(split.latest_ns)
 
@@ -29,6 +29,7 @@ pub data Packet { size: Tokens, arrival_ns: Int }
 
 // The link is never overrun. From any state, whatever packets arrive in whatever order, those that
 // conform add up to no more than one burst and what the rate earns in the time that has passed.
+// Borrowing adds one maximum packet to that, and only once.
 pub fn traffic_is_bounded(start: Bucket, packets: [Packet]) -> ProofOnly<Bool> {
   claim result
 
@@ -36,7 +37,7 @@ pub fn traffic_is_bounded(start: Bucket, packets: [Packet]) -> ProofOnly<Bool> {
   spec var passed = 0
   var bucket = copy start
   for packet in packets {
-    invariant bucket.limits == limits
+    invariant bucket.limits == limits and bucket.may_borrow == start.may_borrow
     invariant limits.parts(passed) + bucket.exact_balance()
       <= start.exact_balance() + limits.rate * (bucket.latest_ns - start.latest_ns)
 
@@ -47,5 +48,6 @@ pub fn traffic_is_bounded(start: Bucket, packets: [Packet]) -> ProofOnly<Bool> {
   }
 
   spec elapsed_ns = bucket.latest_ns - start.latest_ns
-  proof_only((passed - limits.burst) * limits.period_ns <= limits.rate * elapsed_ns)
+  spec credit = if start.may_borrow { limits.max_packet } else { 0 }
+  proof_only((passed - limits.burst - credit) * limits.period_ns <= limits.rate * elapsed_ns)
 }

@@ -40,26 +40,45 @@ TimeWentBack is Shown {
 // `rate` parts, so a refill has nothing to round.
 pub type Bucket {
   pub readonly limits: Limits,
+  pub readonly may_borrow: Bool,
   pub readonly latest_ns: Int,
   // How many parts the bucket is short of being full, at `latest_ns`.
   shortfall: U128,
 }
-  claim 0 <= @exact_balance() <= @limits.parts(@limits.burst)
+  // The upper bound needs no work for as long as the shortfall is unsigned.
+  claim @exact_balance() <= @limits.parts(@limits.burst)
+  claim @exact_balance() >= if @may_borrow { -@limits.parts(@limits.max_packet) } else { 0 }
+  claim every pub method { @limits == old @limits and @may_borrow == old @may_borrow }
 
 // Makes a full bucket, in which a packet conforms only if the bucket already holds its whole size.
 pub fn Bucket.new(limits: Limits, now_ns: Int) -> Bucket {
-  claim result.limits == limits and result.latest_ns == now_ns
+  claim result.limits == limits and result.latest_ns == now_ns and not result.may_borrow
   claim result.exact_balance() == limits.parts(limits.burst)
 
-  Bucket { limits, latest_ns: now_ns, shortfall: u128.zero }
+  Bucket { limits, may_borrow: false, latest_ns: now_ns, shortfall: u128.zero }
 }
 
-// Returns the balance at `latest_ns`, rounded down to whole tokens. The bucket keeps the fraction.
+// Makes a full bucket that lends. Any packet up to `max_packet` conforms while the balance isn't
+// negative, and nothing conforms while it is.
+//
+// Importers ban borrowing by this function's name, so it has to stay the only way to turn it on.
+pub restricted fn Bucket.borrowing(limits: Limits, now_ns: Int) -> Bucket {
+  weakens "A packet may conform on credit, so traffic can exceed the burst by one maximum packet."
+  claim result.limits == limits and result.latest_ns == now_ns and result.may_borrow
+  claim result.exact_balance() == limits.parts(limits.burst)
+
+  Bucket { limits, may_borrow: true, latest_ns: now_ns, shortfall: u128.zero }
+}
+
+// Returns the balance at `latest_ns`, rounded down to whole tokens, so any debt is negative. The
+// bucket keeps the fraction.
 pub fn Bucket.balance(self) -> Int {
   claim @limits.parts(result) <= @exact_balance() < @limits.parts(result + 1)
-  claim 0 <= result <= @limits.burst
+  claim -@limits.max_packet <= result <= @limits.burst
+  claim @may_borrow or result >= 0
 
-  @limits.burst - Int(divide_up(@shortfall, u64(@limits.period_ns)).low)
+  missing = divide_up(@shortfall, u64(@limits.period_ns))
+  Int(i128(@limits.burst) - missing.low)
 }
 
 // Adds the tokens that have been earned up to `now_ns`. `admit` does this itself, so it's only
@@ -67,7 +86,6 @@ pub fn Bucket.balance(self) -> Int {
 pub fn Bucket.refill(edit self, now_ns: Int) fails TimeWentBack {
   claim fails == (now_ns < old @latest_ns)
   claim if fails { identical(self, old self) }
-  claim @limits == old @limits
   claim if succeeds {
     @latest_ns == now_ns and @exact_balance() == (old self).balance_at(now_ns)
   }
@@ -89,11 +107,11 @@ pub fn Bucket.admit(edit self, size: Tokens, arrival_ns: Int) -> Verdict fails T
 
   claim fails == (arrival_ns < old @latest_ns)
   claim if fails { identical(self, old self) }
-  claim @limits == old @limits
+  claim if succeeds and held < 0 { result != :conforms }
   claim if succeeds {
     @latest_ns == arrival_ns
-      and (result == :conforms) == (size <= @limits.max_packet and held >= @limits.parts(size))
-      and (result == :too_large) == (size > @limits.max_packet or size > @limits.burst)
+      and (result == :conforms) == (size <= @limits.max_packet and held >= @needed_for(size))
+      and (result == :too_large) == (size > @largest_packet())
       and @exact_balance() == if result == :conforms { held - @limits.parts(size) } else { held }
   }
 
@@ -106,8 +124,9 @@ pub fn Bucket.admit(edit self, size: Tokens, arrival_ns: Int) -> Verdict fails T
 
 // Returns the largest shortfall at which a packet conforms, or none if it's too large ever to.
 fn Bucket.allowed_shortfall(self, size: Tokens) -> U128? {
-  if size > @limits.max_packet or size > @limits.burst { return none }
-  @limits.to_parts(@limits.burst - size)
+  up_front = if @may_borrow { 0 } else { size }
+  if size > @limits.max_packet or up_front > @limits.burst { return none }
+  @limits.to_parts(@limits.burst - up_front)
 }
 
 fn Limits.to_parts(self, tokens: Tokens) -> U128 { u128.mul_wide(u64(tokens), u64(@period_ns)) }
@@ -133,4 +152,14 @@ pub spec fn Bucket.exact_balance(self) -> Int { @limits.parts(@limits.burst) - @
 // The balance in parts at a later time, if nothing is taken before then.
 pub spec fn Bucket.balance_at(self, time_ns: Int) -> Int {
   min(@exact_balance() + @limits.rate * (time_ns - @latest_ns), @limits.parts(@limits.burst))
+}
+
+// The balance in parts that a packet has to find when it arrives.
+pub spec fn Bucket.needed_for(self, size: Int) -> Int {
+  if @may_borrow { 0 } else { @limits.parts(size) }
+}
+
+// The largest packet that conforms in a full bucket.
+pub spec fn Bucket.largest_packet(self) -> Int {
+  if @may_borrow { @limits.max_packet } else { min(@limits.max_packet, @limits.burst) }
 }

@@ -92,3 +92,37 @@ test "the largest limits work across the longest interval" {
   bucket.refill(most)
   expect bucket.balance() == most
 }
+
+test "a borrowing bucket lets a packet through on credit" {
+  var bucket = Bucket.borrowing(link, 0)
+  for size in [1500, 1400, 1500] { expect bucket.admit(size, 0) == :conforms }
+  expect bucket.balance() == -1400
+}
+
+test "nothing conforms until the last nanosecond of the debt is repaid" {
+  size = each(0, 1, 1500)
+  var bucket = Bucket.borrowing(Limits { ..link, burst: 500 }, 0)
+  expect bucket.admit(1500, 0) == :conforms
+  expect bucket.admit(size, second - 1) == :too_early
+  expect bucket.balance() == -1
+  expect bucket.admit(size, second) == :conforms
+  expect bucket.balance() == -size
+}
+
+test "borrowing doesn't let through more than a maximum packet" {
+  var bucket = Bucket.borrowing(link, 0)
+  expect bucket.admit(1501, 0) == :too_large
+  expect bucket.balance() == 3000
+}
+
+test "the deepest debt that the types allow is kept exactly" {
+  most = Int.max_value()
+  limits = Limits { rate: 1, burst: most, max_packet: most, period_ns: most }
+  var bucket = Bucket.borrowing(limits, 0)
+  expect bucket.admit(most, 0) == :conforms
+  expect bucket.admit(most, 0) == :conforms
+  expect bucket.admit(0, most - 1) == :too_early
+  expect bucket.balance() == -most
+  bucket.refill(most)
+  expect bucket.balance() == 1 - most
+}
