@@ -110,7 +110,7 @@ pub fn Bucket.admit(edit self, size: Tokens, arrival_ns: Int) -> Verdict fails T
   claim if succeeds and held < 0 { result != :conforms }
   claim if succeeds {
     @latest_ns == arrival_ns
-      and (result == :conforms) == (size <= @limits.max_packet and held >= @needed_for(size))
+      and (result == :conforms) == (old self).would_conform(size, arrival_ns)
       and (result == :too_large) == (size > @largest_packet())
       and @exact_balance() == if result == :conforms { held - @limits.parts(size) } else { held }
   }
@@ -120,6 +120,26 @@ pub fn Bucket.admit(edit self, size: Tokens, arrival_ns: Int) -> Verdict fails T
   if allowed < @shortfall { return :too_early }
   @shortfall = @shortfall.checked_add(@limits.to_parts(size)) else panic("the shortfall is bounded")
   :conforms
+}
+
+// Returns the first time, from `latest_ns` on, at which a packet would conform if nothing else were
+// taken first. A shaper holds the packet until then. Returns none if there's no such time, because
+// the packet is too large, the rate is zero, or the time wouldn't fit in an Int.
+pub fn Bucket.earliest_ns(self, size: Tokens) -> Int? {
+  claim if result is some(first) { first >= @latest_ns }
+  claim every time_ns: Int {
+    if time_ns >= @latest_ns {
+      @would_conform(size, time_ns) == (result is some(first) and first <= time_ns)
+    }
+  }
+
+  allowed = try @allowed_shortfall(size)
+  missing = @shortfall.checked_sub(allowed) else u128.zero
+  if missing == u128.zero { return @latest_ns }
+  if @limits.rate == 0 { return none }
+  wait_ns = divide_up(missing, u64(@limits.rate))
+  if wait_ns.high > 0 { return none }
+  Int.of(i128(@latest_ns) + wait_ns.low)
 }
 
 // Returns the largest shortfall at which a packet conforms, or none if it's too large ever to.
@@ -154,9 +174,10 @@ pub spec fn Bucket.balance_at(self, time_ns: Int) -> Int {
   min(@exact_balance() + @limits.rate * (time_ns - @latest_ns), @limits.parts(@limits.burst))
 }
 
-// The balance in parts that a packet has to find when it arrives.
-pub spec fn Bucket.needed_for(self, size: Int) -> Int {
-  if @may_borrow { 0 } else { @limits.parts(size) }
+// The rule of conformance, for a packet that's the next to arrive.
+pub spec fn Bucket.would_conform(self, size: Int, time_ns: Int) -> Bool {
+  needed = if @may_borrow { 0 } else { @limits.parts(size) }
+  size <= @limits.max_packet and @balance_at(time_ns) >= needed
 }
 
 // The largest packet that conforms in a full bucket.

@@ -126,3 +126,27 @@ test "the deepest debt that the types allow is kept exactly" {
   bucket.refill(most)
   expect bucket.balance() == 1 - most
 }
+
+test "a strict bucket's earliest time is when it will hold the packet" {
+  expect Bucket(link, 7).earliest_ns(1500) == 7
+  expect drained(link).earliest_ns(1500) == 1_500_000_000
+  expect drained(Limits { ..link, rate: 3 }).earliest_ns(1) == 333_333_334
+}
+
+test "a borrowing bucket's earliest time is when its debt is repaid, whatever the packet" {
+  var bucket = Bucket.borrowing(Limits { ..link, burst: 500 }, 0)
+  expect bucket.admit(1500, 0) == :conforms
+  expect bucket.earliest_ns(each(0, 1, 1500)) == second
+}
+
+test "a packet that can never conform has no earliest time" {
+  expect Bucket(link, 0).earliest_ns(1501) is none
+  expect drained(Limits { ..link, rate: 0 }).earliest_ns(1) is none
+  expect drained(Limits { ..link, rate: 0 }).earliest_ns(0) == 0
+}
+
+test "there's no earliest time beyond the end of the clock" {
+  bucket = drained(Limits { ..link, rate: 1, period_ns: Int.max_value() })
+  expect bucket.earliest_ns(1) == Int.max_value()
+  expect bucket.earliest_ns(each(2, 3, 1500)) is none
+}
