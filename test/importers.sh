@@ -1,0 +1,59 @@
+#!/bin/sh
+set -e
+# Adds the package to a new program, and checks that the program can forbid borrowing.
+
+package=$PWD
+work=$(mktemp -d)
+trap 'rm -rf "$work"' EXIT
+mkdir "$work/src"
+cp package.stet "$work"
+cd "$work"
+stet add "$package" acme/token_bucket
+cp package.stet unlimited
+
+# Builds a program under the limit in $1, if any. The lines in $2 make its bucket.
+build() {
+  cp unlimited package.stet
+  if [ -n "$1" ]; then printf 'limits src/main.stet\n  %s\n' "$1" >> package.stet; fi
+  cat > src/main.stet <<END
+import acme/token_bucket { Bucket, Limits }
+
+fn main() {
+  limits = Limits { rate: 1000, burst: 500, max_packet: 1500 }
+  $2
+  Console.print("{bucket.admit(1500, 0)} {bucket.balance()}")
+}
+END
+  stet build --dev -o program > log 2>&1
+}
+
+give_up() {
+  echo "$1"
+  cat log
+  exit 1
+}
+
+prints() {
+  build "$2" "$3" || give_up "This didn't build: $3"
+  [ "$(./program)" = "$1" ] || give_up "This didn't print '$1': $3"
+}
+
+is_refused() {
+  if build "$2" "$3"; then give_up "This was built: $3"; fi
+  grep -q "src/main.stet.*error: $1" log || give_up "This wasn't refused with '$1': $3"
+}
+
+strict='var bucket = Bucket(limits, 0)'
+borrowing='var bucket = Bucket.borrowing(limits, 0)'
+ban='nobody may use acme/token_bucket.Bucket.borrowing'
+
+prints 'conforms -1000' '' "$borrowing"
+for limit in "$ban" 'nobody may use other opt-outs'; do
+  prints 'too_large 500' "$limit" "$strict"
+  is_refused 'over-limits: .*Bucket.borrowing' "$limit" "$borrowing"
+done
+
+# There's no way around the ban through the bucket's fields.
+is_refused private-field "$ban" "$strict
+  bucket.may_borrow = true"
+is_refused private-field "$ban" 'var bucket = Bucket { ..Bucket(limits, 0), may_borrow: true }'
