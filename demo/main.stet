@@ -1,0 +1,55 @@
+// Puts the same packets through a strict bucket and a borrowing one. A meter drops each packet that
+// doesn't conform, and a shaper holds it until it does.
+import token_bucket { Bucket, Limits, Tokens }
+
+const millisecond = 1_000_000
+
+// 100 bytes are earned in each millisecond.
+const link = Limits { rate: 100_000, burst: 2000, max_packet: 1500 }
+
+data Packet { size: Tokens, arrival_ns: Int }
+
+const packets = [
+  Packet { size: 1000, arrival_ns: 0 },
+  Packet { size: 1500, arrival_ns: 1 * millisecond },
+  Packet { size: 64, arrival_ns: 2 * millisecond },
+  Packet { size: 9000, arrival_ns: 3 * millisecond },
+  Packet { size: 500, arrival_ns: 20 * millisecond },
+]
+
+fn describe(packet: Packet) -> Text { "{packet.size} bytes at {in_ms(packet.arrival_ns)}" }
+
+fn in_ms(time_ns: Int) -> Text { "{F64(time_ns) / F64(millisecond)} ms" }
+
+fn meter(start: Bucket) {
+  var bucket = copy start
+  for packet in packets {
+    verdict = bucket.admit(packet.size, packet.arrival_ns)
+    Console.print("  {describe(packet)}: {verdict}, balance {bucket.balance()}")
+  }
+}
+
+fn shape(start: Bucket) {
+  var bucket = copy start
+  for packet in packets {
+    ready_ns = bucket.earliest_ns(packet.size) else {
+      Console.print("  {describe(packet)}: dropped")
+      continue
+    }
+
+    send_ns = max(ready_ns, packet.arrival_ns)
+    if bucket.admit(packet.size, send_ns) != :conforms { panic("it conforms from ready_ns on") }
+    Console.print("  {describe(packet)}: sent at {in_ms(send_ns)}")
+  }
+}
+
+fn main() {
+  Console.print("Strict meter")
+  meter(Bucket(link, 0))
+  Console.print("Borrowing meter")
+  meter(Bucket.borrowing(link, 0))
+  Console.print("Strict shaper")
+  shape(Bucket(link, 0))
+  Console.print("Borrowing shaper")
+  shape(Bucket.borrowing(link, 0))
+}
