@@ -18,3 +18,10 @@
 5. While I owe anything, nothing conforms. Once the balance is back to zero, packets conform again.
 6. A packet that conforms costs exactly its size, and one that doesn't costs nothing.
 7. If I forbid borrowing, a program that turns it on doesn't build.
+
+## Other rules
+- A rate of zero is allowed, and makes a fixed allowance that never refills.
+- A burst of zero is allowed. With borrowing, that spaces packets evenly at the rate.
+- Packets may share an arrival time, and are judged in the order of the calls.
+- A packet that's refused still moves `latest_ns` up to its arrival time.
+- `earliest_ns` also returns none if the time would be later than the largest Int.
