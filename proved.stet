@@ -14,7 +14,6 @@ pub fn split_refill_equals_whole(start: Bucket, stops_ns: [Int], end_ns: Int) ->
   var whole = copy start, split = copy start
   whole.refill(end_ns)
   for at, stop in stops_ns {
-    invariant split.limits == start.limits and split.may_borrow == start.may_borrow
     invariant split.latest_ns == if at == 0 { start.latest_ns } else { stops_ns[at - 1] }
     invariant split.exact_balance() == start.balance_at(split.latest_ns)
 
@@ -37,7 +36,6 @@ pub fn traffic_is_bounded(start: Bucket, packets: [Packet]) -> ProofOnly<Bool> {
   spec var passed = 0
   var bucket = copy start
   for packet in packets {
-    invariant bucket.limits == limits and bucket.may_borrow == start.may_borrow
     invariant limits.parts(passed) + bucket.exact_balance()
       <= start.exact_balance() + limits.rate * (bucket.latest_ns - start.latest_ns)
 
