@@ -69,6 +69,8 @@ These hold for all limits, sizes and times.
   down.
 - `admit` and `refill` fail only if the time goes back, and then change nothing. Neither changes a
   bucket's limits or its mode.
+- Every bucket that borrows holds a permit, and the compiler lets no function of token_bucket.stet
+  get one except through `Bucket.borrowing`.
 - No call panics, overflows or runs forever.
 
 ## What's only tested

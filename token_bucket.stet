@@ -9,6 +9,11 @@ must not panic
 must terminate
 
 import u128 { U128 }
+import ./permit { Permit }
+
+// Importers ban borrowing by naming `Bucket.borrowing`, so there mustn't be another way to turn it
+// on. A bucket can't borrow without a permit, and only that function can get one.
+claim never uses permit.issue except [Bucket.borrowing]
 
 // A number of whatever is being metered, such as bytes or bits.
 pub type Tokens = Int where it >= 0
@@ -44,7 +49,11 @@ pub type Bucket {
   pub readonly latest_ns: Int,
   // How many parts the bucket is short of being full, at `latest_ns`.
   shortfall: U128,
+  // Shows that `may_borrow` was set by `Bucket.borrowing`. Only the claim below reads it.
+  permit: Permit? = none,
 }
+  claim @may_borrow == (@permit is not none)
+
   // The upper bound needs no work for as long as the shortfall is unsigned.
   claim @exact_balance() <= @limits.parts(@limits.burst)
   claim @exact_balance() >= if @may_borrow { -@limits.parts(@limits.max_packet) } else { 0 }
@@ -60,14 +69,18 @@ pub fn Bucket.new(limits: Limits, now_ns: Int) -> Bucket {
 
 // Makes a full bucket that lends. Any packet up to `max_packet` conforms while the balance isn't
 // negative, and nothing conforms while it is.
-//
-// Importers ban borrowing by this function's name, so it has to stay the only way to turn it on.
 pub restricted fn Bucket.borrowing(limits: Limits, now_ns: Int) -> Bucket {
   weakens "A packet may conform on credit, so traffic can exceed the burst by one maximum packet."
   claim result.limits == limits and result.latest_ns == now_ns and result.may_borrow
   claim result.exact_balance() == limits.parts(limits.burst)
 
-  Bucket { limits, may_borrow: true, latest_ns: now_ns, shortfall: u128.zero }
+  Bucket {
+    limits,
+    may_borrow: true,
+    latest_ns: now_ns,
+    shortfall: u128.zero,
+    permit: permit.issue(),
+  }
 }
 
 // Returns the balance at `latest_ns`, rounded down to whole tokens, so any debt is negative. The
