@@ -70,9 +70,11 @@ These hold for all limits, sizes and times.
 - `admit` and `refill` fail only if the time goes back, and then change nothing. Neither changes a
   bucket's limits or its mode.
 - Every bucket that borrows holds a permit, and the compiler lets no function of token_bucket.stet
-  get one except through `Bucket.borrowing`.
+  call for one except through `Bucket.borrowing`.
 - No call panics, overflows or runs forever.
 
 ## What's only tested
 - That the compiler refuses a program that borrows after forbidding it (test/importers.sh).
+- That no constant, default or other module gets a permit, and that permit.stet has no second way to
+  make one (test/back_doors.sh).
 - That the period is one second by default, what `TimeWentBack` holds and says, and the demo.

@@ -1,12 +1,36 @@
 #!/bin/sh
 set -e
-# Importers ban borrowing by naming `Bucket.borrowing`. This adds other ways to turn it on to copies
-# of the package, and checks that each is caught.
+# Importers ban borrowing by naming `Bucket.borrowing`. This checks that there's no other way to get
+# a permit to borrow. Then it adds such ways to copies of the package, and checks that each is caught.
 
 package=$PWD
 work=$(mktemp -d)
 trap 'rm -rf "$work"' EXIT
-cd "$work"
+
+# The `claim never uses` in token_bucket.stet doesn't see a call in a constant, a default or another
+# pub module, or a second function in permit.stet. So this asks the compiler what permit.stet offers,
+# and who names `issue`. The user with a # is that claim itself.
+permits_have_one_source() {
+  {
+    stet doc permit.stet --quiet
+    stet doc permit.issue -v | sed -n 's/^  [^ ]* in /named in /p' | sed 's/#.*/#/'
+  } > "$work/found"
+  diff - "$work/found" <<END
+permit.stet
+internal type Permit { seal: () }
+internal fn issue() -> Permit
+named in token_bucket.stet#
+named in ./token_bucket.Bucket.borrowing
+END
+}
+
+if ! permits_have_one_source; then
+  echo "The lines marked > may be a way to borrow that importers can't ban (rule 7 in NOTES.md)."
+  exit 1
+fi
+
+mkdir "$work/copy"
+cd "$work/copy"
 
 # Makes a fresh copy of the package, with the code in $2 at the end of the file $1.
 plant() {
@@ -35,3 +59,15 @@ is_caught 'error: other-route' stet check token_bucket.stet
 
 plant token_bucket.stet "$lending { Bucket { ..from, may_borrow: true, permit: Permit { seal: () } } }"
 is_caught 'error: private-field' stet check token_bucket.stet
+
+plant token_bucket.stet "const spare = permit.issue()
+$lending { Bucket { ..from, may_borrow: true, permit: spare } }"
+is_caught '^> named in .*spare' permits_have_one_source
+
+plant permit.stet 'internal fn forge() -> Permit { Permit { seal: () } }'
+is_caught '^> internal fn forge' permits_have_one_source
+
+plant other.stet 'pub module
+import ./permit
+pub fn collect() { _ = permit.issue() }'
+is_caught '^> named in .*other.collect' permits_have_one_source
