@@ -67,8 +67,10 @@ These hold for all limits, sizes and times.
   rate earns in that time, plus one maximum packet if the bucket borrows.
 - `earliest_ns` is neither early nor late by a nanosecond, and `balance` is the exact balance rounded
   down.
-- `admit` and `refill` fail only if the time goes back, and then change nothing. Neither changes a
-  bucket's limits or its mode.
+- `admit` and `refill` fail only if the time goes back, and then change nothing.
+- No public method changes a bucket's limits or its mode, turns its time back, adds more than the
+  rate has earned, or takes anything while it's in debt. A method that's added later has to prove
+  that too.
 - Every bucket that borrows holds a permit, and the compiler lets no function of token_bucket.stet
   call for one except through `Bucket.borrowing`.
 - No call panics, overflows or runs forever.

@@ -59,6 +59,17 @@ pub type Bucket {
   claim @exact_balance() >= if @may_borrow { -@limits.parts(@limits.max_packet) } else { 0 }
   claim every pub method { @limits == old @limits and @may_borrow == old @may_borrow }
 
+  // Tokens only come from the passing of time, and no stretch of time pays twice.
+  claim every pub method {
+    @latest_ns >= old @latest_ns and @exact_balance() <= (old self).balance_at(@latest_ns)
+  }
+
+  // Nothing is taken from a bucket that's in debt.
+  claim every pub method {
+    held = (old self).balance_at(@latest_ns)
+    if held < 0 { @exact_balance() == held }
+  }
+
 // Makes a full bucket, in which a packet conforms only if the bucket already holds its whole size.
 pub fn Bucket.new(limits: Limits, now_ns: Int) -> Bucket {
   claim result.limits == limits and result.latest_ns == now_ns and not result.may_borrow
