@@ -41,6 +41,9 @@ meter and a shaper in both modes. Build it with `stet build demo/main.stet -o tm
   `Limits { rate: 3, period_ns: 60_000_000_000, burst: 3, max_packet: 1 }`.
 - **Sizes and limits** are `Tokens`, which is any Int from 0 up. Passing a negative number panics in
   your code, so check one from outside with `Tokens.of(n)`.
+- **To get the whole rate, leave room to spare.** A wait is rounded up to a nanosecond, and what
+  doesn't fit in the bucket by then is lost. So make the burst at least what one nanosecond earns,
+  plus your largest packet if the bucket is strict.
 - **A Bucket is a plain value,** and a copy has its own tokens. Pass it with `edit` to spend from it.
 
 ## Borrowing
@@ -57,7 +60,8 @@ To forbid borrowing in your program, add this line to the limits in your package
 ## What's proved
 These hold for all limits, sizes and times.
 - A refill adds exactly the rate times the time that has passed, up to the burst. Splitting an
-  interval at any times leaves the very same bucket as refilling it whole.
+  interval at any times leaves the very same bucket as refilling it whole, and so does offering it
+  packets that are refused.
 - The balance never exceeds the burst. It never falls below zero in a strict bucket, or below minus
   one maximum packet in a borrowing one.
 - A packet conforms exactly when the rules above say so, and never while the balance is negative.
@@ -65,6 +69,9 @@ These hold for all limits, sizes and times.
   would refuse it.
 - The packets that conform in any stretch of time add up to no more than one burst plus what the
   rate earns in that time, plus one maximum packet if the bucket borrows.
+- A shaper that sends each packet at its `earliest_ns` is never refused, and is done within a
+  nanosecond of when the rate has paid for them all. That's proved for a bucket with room to spare,
+  as described above.
 - `earliest_ns` is neither early nor late by a nanosecond, and `balance` is the exact balance rounded
   down.
 - `admit` and `refill` fail only if the time goes back, and then change nothing.

@@ -26,6 +26,29 @@ pub fn split_refill_equals_whole(start: Bucket, stops_ns: [Int], end_ns: Int) ->
 
 pub data Packet { size: Tokens, arrival_ns: Int }
 
+// Asking is free: packets that are refused, or that come with an earlier time, leave the very same
+// bucket as if they had never been offered.
+pub fn refusals_leave_no_trace(start: Bucket, packets: [Packet], end_ns: Int) -> ProofOnly<Bool> {
+  require start.latest_ns <= end_ns
+  require every packet in packets { packet.arrival_ns <= end_ns }
+  claim succeeds and result
+
+  var quiet = copy start, asked = copy start
+  quiet.refill(end_ns)
+  for packet in packets {
+    invariant start.latest_ns <= asked.latest_ns <= end_ns
+    invariant asked.exact_balance() == start.balance_at(asked.latest_ns)
+
+    verdict = asked.admit(packet.size, packet.arrival_ns) catch _ { continue }
+
+    // The law is only about runs in which nothing conforms.
+    if verdict == :conforms { return proof_only(true) }
+  }
+
+  asked.refill(end_ns)
+  proof_only(identical(asked, quiet))
+}
+
 // The link is never overrun. From any state, whatever packets arrive in whatever order, those that
 // conform add up to no more than one burst and what the rate earns in the time that has passed.
 // Borrowing adds one maximum packet to that, and only once.
@@ -48,4 +71,34 @@ pub fn traffic_is_bounded(start: Bucket, packets: [Packet]) -> ProofOnly<Bool> {
   spec elapsed_ns = bucket.latest_ns - start.latest_ns
   spec credit = if start.may_borrow { limits.max_packet } else { 0 }
   proof_only((passed - limits.burst - credit) * limits.period_ns <= limits.rate * elapsed_ns)
+}
+
+// The link is never left idle. A shaper that sends each packet at its `earliest_ns` is never
+// refused, and however many it sends, it's done within a nanosecond of when the rate has paid for
+// them all.
+pub fn shaper_gets_the_whole_rate(start: Bucket, sizes: [Tokens]) -> ProofOnly<Bool> {
+  // A wait is rounded up to a nanosecond, and what that earns is only kept if the bucket has room.
+  require every size in sizes {
+    start.limits.rate
+      <= (start.limits.burst - if start.may_borrow { 0 } else { size }) * start.limits.period_ns
+  }
+
+  claim succeeds and result
+
+  spec limits = start.limits
+  spec var sent = 0
+  var bucket = copy start
+  for size in sizes {
+    invariant limits.parts(sent) + bucket.exact_balance()
+      == start.exact_balance() + limits.rate * (bucket.latest_ns - start.latest_ns)
+    invariant bucket.latest_ns == start.latest_ns or bucket.exact_balance() < limits.rate
+
+    send_ns = bucket.earliest_ns(size) else continue
+    if bucket.admit(size, send_ns) != :conforms { return proof_only(false) }
+    spec sent += size
+  }
+
+  spec elapsed_ns = bucket.latest_ns - start.latest_ns
+  spec to_earn = sent - start.balance()
+  proof_only(elapsed_ns == 0 or limits.rate * (elapsed_ns - 1) < to_earn * limits.period_ns)
 }

@@ -150,3 +150,27 @@ test "there's no earliest time beyond the end of the clock" {
   expect bucket.earliest_ns(1) == Int.max_value()
   expect bucket.earliest_ns(each(2, 3, 1500)) is none
 }
+
+// Returns the times at which a shaper sends six one-token packets that are all waiting.
+fn send_times(start: Bucket) -> List<Int> {
+  var bucket = copy start, times = List<Int>()
+  for _ in 0..6 {
+    send_ns = bucket.earliest_ns(1) else panic("the rate isn't zero")
+    expect bucket.admit(1, send_ns) == :conforms
+    times.push(send_ns)
+  }
+
+  times
+}
+
+test "rounding a shaper's waits up to a nanosecond doesn't add up, if the bucket has room" {
+  limits = Limits { rate: 3, period_ns: 10, burst: 2, max_packet: 1 }
+  expect send_times(Bucket(limits, 0)) == [0, 0, 4, 7, 10, 14]
+  expect send_times(Bucket.borrowing(Limits { ..limits, burst: 1 }, 0)) == [0, 0, 4, 7, 10, 14]
+}
+
+test "with no room to spare, packets are evenly spaced, and each gap is rounded up" {
+  limits = Limits { rate: 3, period_ns: 10, burst: 1, max_packet: 1 }
+  expect send_times(Bucket(limits, 0)) == [0, 4, 8, 12, 16, 20]
+  expect send_times(Bucket.borrowing(Limits { ..limits, burst: 0 }, 0)) == [0, 4, 8, 12, 16, 20]
+}
