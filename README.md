@@ -67,6 +67,8 @@ These hold for all limits, sizes and times.
 - A packet conforms exactly when the rules above say so, and never while the balance is negative.
   It then costs exactly its size, and otherwise nothing. It's `:too_large` exactly when a full bucket
   would refuse it.
+- Nobody is locked out. Whatever has been sent or borrowed, once the rate has had time to earn one
+  maximum packet, any packet that isn't too large conforms.
 - The packets that conform in any stretch of time add up to no more than one burst plus what the
   rate earns in that time, plus one maximum packet if the bucket borrows.
 - A shaper that sends each packet at its `earliest_ns` is never refused, and is done within a

@@ -102,3 +102,41 @@ pub fn shaper_gets_the_whole_rate(start: Bucket, sizes: [Tokens]) -> ProofOnly<B
   spec to_earn = sent - start.balance()
   proof_only(elapsed_ns == 0 or limits.rate * (elapsed_ns - 1) < to_earn * limits.period_ns)
 }
+
+// The next two laws use none of the spec functions in token_bucket.stet, so they'd catch a slip
+// that was made in both a spec function and the code.
+
+// The verdict and the charge are what the spec says, given the balance that a caller can read.
+pub fn verdict_follows_the_balance(start: Bucket, packet: Packet) -> Bool {
+  require start.latest_ns <= packet.arrival_ns
+  claim succeeds and result
+
+  var watched = copy start, bucket = copy start
+  watched.refill(packet.arrival_ns)
+  held = watched.balance()
+  if bucket.admit(packet.size, packet.arrival_ns) == :conforms {
+    packet.size <= start.limits.max_packet
+      and held >= 0
+      and (start.may_borrow or held >= packet.size)
+      and bucket.balance() == held - packet.size
+  } else {
+    bucket.balance() == held
+      and (packet.size > start.limits.max_packet
+        or held < 0
+        or (not start.may_borrow and held < packet.size))
+  }
+}
+
+// Nobody is locked out. Whatever has been sent or borrowed, once the rate has had time to earn one
+// maximum packet, any packet that's within the limits conforms.
+pub fn waiting_is_bounded(start: Bucket, packet: Packet) -> Bool {
+  require packet.size <= start.limits.max_packet
+  require start.may_borrow or packet.size <= start.limits.burst
+  require start.latest_ns <= packet.arrival_ns
+  require start.limits.rate * (packet.arrival_ns - start.latest_ns)
+    >= start.limits.max_packet * start.limits.period_ns
+  claim succeeds and result
+
+  var bucket = copy start
+  bucket.admit(packet.size, packet.arrival_ns) == :conforms
+}
