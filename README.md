@@ -76,7 +76,8 @@ These hold for all limits, sizes and times.
   as described above.
 - `earliest_ns` is neither early nor late by a nanosecond, and `balance` is the exact balance rounded
   down.
-- `admit` and `refill` fail only if the time goes back, and then change nothing.
+- `admit` and `refill` fail only if the time goes back. They then change nothing, and
+  `TimeWentBack` holds the two times.
 - No public method changes a bucket's limits or its mode, turns its time back, adds more than the
   rate has earned, or takes anything while it's in debt. A method that's added later has to prove
   that too.
@@ -88,4 +89,4 @@ These hold for all limits, sizes and times.
 - That the compiler refuses a program that borrows after forbidding it (test/importers.sh).
 - That no constant, default or other module gets a permit, and that permit.stet has no second way to
   make one (test/back_doors.sh).
-- That the period is one second by default, what `TimeWentBack` holds and says, and the demo.
+- That the period is one second by default, how `TimeWentBack` is worded, and the demo.

@@ -110,6 +110,7 @@ pub fn Bucket.balance(self) -> Int {
 pub fn Bucket.refill(edit self, now_ns: Int) fails TimeWentBack {
   claim fails == (now_ns < old @latest_ns)
   claim if fails { identical(self, old self) }
+  claim if fails TimeWentBack(error) { error.given_ns == now_ns and error.latest_ns == @latest_ns }
   claim if succeeds {
     @latest_ns == now_ns and @exact_balance() == (old self).balance_at(now_ns)
   }
@@ -131,6 +132,10 @@ pub fn Bucket.admit(edit self, size: Tokens, arrival_ns: Int) -> Verdict fails T
 
   claim fails == (arrival_ns < old @latest_ns)
   claim if fails { identical(self, old self) }
+  claim if fails TimeWentBack(error) {
+    error.given_ns == arrival_ns and error.latest_ns == @latest_ns
+  }
+
   claim if succeeds and held < 0 { result != :conforms }
   claim if succeeds {
     @latest_ns == arrival_ns
