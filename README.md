@@ -86,7 +86,8 @@ These hold for all limits, sizes and times.
 - No call panics, overflows or runs forever.
 
 ## What's only tested
-- That the compiler refuses a program that borrows after forbidding it (test/importers.sh).
+- That the compiler refuses a program that borrows after forbidding it, whether by itself or through
+  a library (test/importers.sh).
 - That no constant, default or other module gets a permit, and that permit.stet has no second way to
   make one (test/back_doors.sh).
 - That the period is one second by default, how `TimeWentBack` is worded, and the demo.

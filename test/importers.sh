@@ -11,12 +11,16 @@ cd "$work"
 stet add "$package" acme/token_bucket
 cp package.stet unlimited
 
-# Builds a program under the limit in $1, if any. The lines in $2 make its bucket.
+imports=
+
+# Builds a program under the limit in $1, if any. The lines in $2 make its bucket, and may use any
+# module that $imports names.
 build() {
   cp unlimited package.stet
   if [ -n "$1" ]; then printf 'limits src/main.stet\n  %s\n' "$1" >> package.stet; fi
   cat > src/main.stet <<END
 import acme/token_bucket { Bucket, Limits }
+$imports
 
 fn main() {
   limits = Limits { rate: 1000, burst: 500, max_packet: 1500 }
@@ -57,3 +61,32 @@ done
 is_refused private-field "$ban" "$strict
   bucket.may_borrow = true"
 is_refused private-field "$ban" 'var bucket = Bucket { ..Bucket(limits, 0), may_borrow: true }'
+
+# Nor can a program get a permit for itself.
+imports='import acme/token_bucket/permit'
+is_refused not-listed "$ban" "$strict
+  _ = permit.issue()"
+
+# A library that borrows on the program's behalf needs a grant, and a ban overrules the grant.
+mkdir uplink
+cp "$package/package.stet" uplink
+cat > uplink/uplink.stet <<END
+pub module
+
+import acme/token_bucket { Bucket, Limits }
+
+pub fn open(limits: Limits) -> Bucket uses Bucket.borrowing { Bucket.borrowing(limits, 0) }
+END
+(cd uplink && stet add "$package" acme/token_bucket)
+cp unlimited package.stet
+stet add ./uplink acme/uplink
+cp package.stet unlimited
+
+imports='import acme/uplink'
+through_library='var bucket = uplink.open(limits)'
+is_refused 'package-not-granted: .*Bucket.borrowing' '' "$through_library"
+echo '  may use token_bucket.Bucket.borrowing' >> unlimited
+prints 'conforms -1000' '' "$through_library"
+is_refused 'over-limits: .*Bucket.borrowing' 'nobody may use other opt-outs' "$through_library"
+if build "$ban" "$through_library"; then give_up "A library got around the ban."; fi
+grep -q 'error: over-limits: acme/uplink.*Bucket.borrowing' log || give_up "The ban wasn't the reason."
