@@ -51,14 +51,15 @@ In a bucket from `Bucket.borrowing`, any packet up to `max_packet` conforms as l
 isn't negative, even one that's larger than the burst. That may leave a debt of up to one maximum
 packet. Until refills have repaid all of it, nothing conforms, not even an empty packet.
 
-To forbid borrowing in your program, add this line to the limits in your package.stet. The line
-`nobody may use other opt-outs` forbids it too.
+To forbid borrowing in your program, and in the libraries that it uses, add this line to the limits
+in your package.stet. The line `nobody may use other opt-outs` forbids it too.
 
     limits src/main.stet
       nobody may use acme/token_bucket.Bucket.borrowing
 
 ## What's proved
-These hold for all limits, sizes and times.
+These hold for all limits, sizes and times. They rest on the claims of Stet's std, such as those of
+its 128-bit arithmetic.
 - A refill adds exactly the rate times the time that has passed, up to the burst. Splitting an
   interval at any times leaves the very same bucket as refilling it whole, and so does offering it
   packets that are refused.
@@ -73,16 +74,17 @@ These hold for all limits, sizes and times.
   rate earns in that time, plus one maximum packet if the bucket borrows.
 - A shaper that sends each packet at its `earliest_ns` is never refused, and is done within a
   nanosecond of when the rate has paid for them all. That's proved for a bucket with room to spare,
-  as described above.
+  as described above, and leaves out packets that have no earliest time.
 - `earliest_ns` is neither early nor late by a nanosecond, and `balance` is the exact balance rounded
   down.
 - `admit` and `refill` fail only if the time goes back. They then change nothing, and
   `TimeWentBack` holds the two times.
-- No public method changes a bucket's limits or its mode, turns its time back, adds more than the
-  rate has earned, or takes anything while it's in debt. A method that's added later has to prove
-  that too.
-- Every bucket that borrows holds a permit, and the compiler lets no function of token_bucket.stet
-  call for one except through `Bucket.borrowing`.
+- No public method that edits a bucket changes its limits or its mode, turns its time back, adds
+  more than the rate has earned, or takes anything while it's in debt. One that's added later has to
+  prove that too, though a function that builds a new bucket doesn't.
+- `Bucket.borrowing` is the only way to turn borrowing on. It's proved that a bucket that borrows
+  holds a permit, however it was built, and the compiler lets no other function that
+  token_bucket.stet offers call for one. That nothing else makes a permit is only tested.
 - No call panics, overflows or runs forever.
 
 ## What's only tested
