@@ -21,8 +21,8 @@
 
 ## Other rules
 - A rate of zero is allowed, and makes a fixed allowance that never refills.
-- A burst of zero is allowed. With borrowing, that spaces packets evenly, by the time that each takes
-  at the rate, rounded up to a nanosecond.
+- A burst of zero is allowed. With borrowing, that spaces packets evenly, by the time that each
+  takes at the rate, rounded up to a nanosecond.
 - Packets may share an arrival time, and are judged in the order of the calls.
 - A packet that's refused still moves `latest_ns` up to its arrival time.
 - `earliest_ns` also returns none if the time would be later than the largest Int.

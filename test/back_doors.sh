@@ -1,15 +1,15 @@
 #!/bin/sh
 set -e
 # Importers ban borrowing by naming `Bucket.borrowing`. This checks that there's no other way to get
-# a permit to borrow. Then it adds such ways to copies of the package, and checks that each is caught.
+# a permit. Then it adds such ways to copies of the package, and checks that each is caught.
 
 package=$PWD
 work=$(mktemp -d)
 trap 'rm -rf "$work"' EXIT
 
 # The `claim never uses` in token_bucket.stet doesn't see a call in a constant, a default or another
-# pub module, or a second function in permit.stet. So this asks the compiler what permit.stet offers,
-# and who names `issue`. The user with a # is that claim itself.
+# pub module, or a second function in permit.stet. So this asks the compiler what permit.stet
+# offers, and who names `issue`. The user with a # is that claim itself.
 permits_have_one_source() {
   {
     stet doc permit.stet --quiet
@@ -57,7 +57,9 @@ is_caught 'this claim is false. Fails in `lending`' stet prove token_bucket.stet
 plant token_bucket.stet "$lending { Bucket { ..from, may_borrow: true, permit: permit.issue() } }"
 is_caught 'error: other-route' stet check token_bucket.stet
 
-plant token_bucket.stet "$lending { Bucket { ..from, may_borrow: true, permit: Permit { seal: () } } }"
+plant token_bucket.stet "$lending {
+  Bucket { ..from, may_borrow: true, permit: Permit { seal: () } }
+}"
 is_caught 'error: private-field' stet check token_bucket.stet
 
 plant token_bucket.stet "const spare = permit.issue()

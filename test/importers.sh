@@ -89,4 +89,4 @@ echo '  may use token_bucket.Bucket.borrowing' >> unlimited
 prints 'conforms -1000' '' "$through_library"
 is_refused 'over-limits: .*Bucket.borrowing' 'nobody may use other opt-outs' "$through_library"
 if build "$ban" "$through_library"; then give_up "A library got around the ban."; fi
-grep -q 'error: over-limits: acme/uplink.*Bucket.borrowing' log || give_up "The ban wasn't the reason."
+grep -q 'error: over-limits: acme/uplink.*Bucket.borrowing' log || give_up "It wasn't the ban."
