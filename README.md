@@ -51,11 +51,18 @@ In a bucket from `Bucket.borrowing`, any packet up to `max_packet` conforms as l
 isn't negative, even one that's larger than the burst. That may leave a debt of up to one maximum
 packet. Until refills have repaid all of it, nothing conforms, not even an empty packet.
 
-To forbid borrowing in your program, and in the libraries that it uses, add this line to the limits
-in your package.stet. The line `nobody may use other opt-outs` forbids it too.
+To forbid borrowing in all of your project, and in the libraries that it uses, add this block to
+your package.stet.
 
-    limits src/main.stet
-      nobody may use acme/token_bucket.Bucket.borrowing
+    limits
+      nobody may use other opt-outs
+
+That bans other packages' opt-outs too. To keep one that you need, add a line that names it, such as
+`only src/main may use system.any_path`.
+
+The line `nobody may use acme/token_bucket.Bucket.borrowing` bans borrowing alone, but only from the
+package with that name. It doesn't stop a library that has added this one under another scope, if
+you've granted that library borrowing.
 
 ## What's proved
 These hold for all limits, sizes and times. They rest on the claims of Stet's std, such as those of
@@ -88,8 +95,8 @@ its 128-bit arithmetic.
 - No call panics, overflows or runs forever.
 
 ## What's only tested
-- That the compiler refuses a program that borrows after forbidding it, whether by itself or through
-  a library (test/importers.sh).
+- That the compiler refuses a project that borrows after forbidding it, whether by itself or through
+  a library (test/readme_ban.sh and test/importers.sh).
 - That no constant, default or other module gets a permit, and that permit.stet has no second way to
   make one (test/back_doors.sh).
 - That the period is one second by default, how `TimeWentBack` is worded, and the demo.

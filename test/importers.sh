@@ -57,6 +57,15 @@ for limit in "$ban" 'nobody may use other opt-outs'; do
   is_refused 'over-limits: .*Bucket.borrowing' "$limit" "$borrowing"
 done
 
+# A program can keep another opt-out that it needs, and still ban this one.
+imports='import system'
+all_but_paths='nobody may use other opt-outs
+  only src/main may use system.any_path'
+prints 'too_large 500' "$all_but_paths" "$strict
+  _ = system.any_path(\"log\")"
+is_refused 'over-limits: .*Bucket.borrowing' "$all_but_paths" "$borrowing"
+imports=
+
 # There's no way around the ban through the bucket's fields.
 is_refused private-field "$ban" "$strict
   bucket.may_borrow = true"
