@@ -97,6 +97,6 @@ its 128-bit arithmetic.
 ## What's only tested
 - That the compiler refuses a project that borrows after forbidding it, whether by itself or through
   a library (test/readme_ban.sh and test/importers.sh).
-- That no constant, default or other module gets a permit, and that permit.stet has no second way to
-  make one (test/back_doors.sh).
+- That no constant, default or other module gets a permit, that permit.stet has no second way to
+  make one, and that the package offers no wrapper of `Bucket.borrowing` (test/back_doors.sh).
 - That the period is one second by default, how `TimeWentBack` is worded, and the demo.

@@ -1,19 +1,22 @@
 #!/bin/sh
 set -e
-# Importers ban borrowing by naming `Bucket.borrowing`. This checks that there's no other way to get
-# a permit. Then it adds such ways to copies of the package, and checks that each is caught.
+# An importer's ban only sees calls of `Bucket.borrowing`. This checks that there's no other way to
+# get a permit. Then it adds such ways to copies of the package, and checks that each is caught.
 
 package=$PWD
 work=$(mktemp -d)
 trap 'rm -rf "$work"' EXIT
 
 # The `claim never uses` in token_bucket.stet doesn't see a call in a constant, a default or another
-# pub module, or a second function in permit.stet. So this asks the compiler what permit.stet
-# offers, and who names `issue`. The user with a # is that claim itself.
+# pub module, or a second function in permit.stet. It also allows a wrapper of `Bucket.borrowing`,
+# which wouldn't be an opt-out. So this asks the compiler what permit.stet offers, who names
+# `issue`, and who borrows, apart from the tests and the demo. A user with a # is that claim itself.
 permits_have_one_source() {
   {
     stet doc permit.stet --quiet
     stet doc permit.issue -v | sed -n 's/^  [^ ]* in /named in /p' | sed 's/#.*/#/'
+    stet doc token_bucket.Bucket.borrowing -v | grep -v '^  demo/' |
+      sed -n 's/^  [^ ]*\.stet:[^ ]* in /borrows in /p' | sed 's/#.*/#/'
   } > "$work/found"
   diff - "$work/found" <<END
 permit.stet
@@ -21,6 +24,7 @@ internal type Permit { seal: () }
 internal fn issue() -> Permit
 named in token_bucket.stet#
 named in ./token_bucket.Bucket.borrowing
+borrows in token_bucket.stet#
 END
 }
 
@@ -73,3 +77,8 @@ plant other.stet 'pub module
 import ./permit
 pub fn collect() { _ = permit.issue() }'
 is_caught '^> named in .*other.collect' permits_have_one_source
+
+plant other.stet 'pub module
+import ./token_bucket { Bucket, Limits }
+pub fn on_credit(limits: Limits) -> Bucket uses Bucket.borrowing { Bucket.borrowing(limits, 0) }'
+is_caught '^> borrows in .*other.on_credit' permits_have_one_source
