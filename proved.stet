@@ -99,8 +99,8 @@ pub fn shaper_gets_the_whole_rate(start: Bucket, sizes: [Tokens]) -> ProofOnly<B
   }
 
   spec elapsed_ns = bucket.latest_ns - start.latest_ns
-  spec to_earn = sent - start.balance()
-  proof_only(elapsed_ns == 0 or limits.rate * (elapsed_ns - 1) < to_earn * limits.period_ns)
+  spec to_earn = limits.parts(sent) - start.exact_balance()
+  proof_only(elapsed_ns == 0 or limits.rate * (elapsed_ns - 1) < to_earn)
 }
 
 // The next two laws use none of the spec functions in token_bucket.stet, so they'd catch a slip
