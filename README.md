@@ -41,6 +41,9 @@ meter and a shaper in both modes. Build it with `stet build demo/main.stet -o tm
   `Limits { rate: 3, period_ns: 60_000_000_000, burst: 3, max_packet: 1 }`.
 - **Sizes and limits** are `Tokens`, which is any Int from 0 up. Passing a negative number panics in
   your code, so check one from outside with `Tokens.of(n)`.
+- **A shaper** admits and sends each packet at `max(earliest, arrival_ns)`. After an idle spell
+  `earliest_ns` is in the past, and admitting packets at that time would let all that the spell
+  earned through at once, far beyond the burst.
 - **To get the whole rate, leave room to spare.** A wait is rounded up to a nanosecond, and what
   doesn't fit in the bucket by then is lost. So make the burst at least what one nanosecond earns,
   plus your largest packet if the bucket is strict.
@@ -79,9 +82,9 @@ its 128-bit arithmetic.
   maximum packet, any packet that isn't too large conforms.
 - The packets that conform in any stretch of time add up to no more than one burst plus what the
   rate earns in that time, plus one maximum packet if the bucket borrows.
-- A shaper that sends each packet at its `earliest_ns` is never refused, and is done within a
-  nanosecond of when the rate has paid for them all. That's proved for a bucket with room to spare,
-  as described above, and leaves out packets that have no earliest time.
+- A shaper is never refused a packet that has an earliest time. If its packets are all waiting and
+  the bucket has room to spare, as described above, it's done within a nanosecond of when the rate
+  has paid for them all.
 - `earliest_ns` is neither early nor late by a nanosecond, and `balance` is the exact balance rounded
   down.
 - `admit` and `refill` fail only if the time goes back. They then change nothing, and

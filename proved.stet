@@ -103,6 +103,16 @@ pub fn shaper_gets_the_whole_rate(start: Bucket, sizes: [Tokens]) -> ProofOnly<B
   proof_only(elapsed_ns == 0 or limits.rate * (elapsed_ns - 1) < to_earn)
 }
 
+// A shaper that holds a packet until both its arrival and its `earliest_ns` is never refused,
+// whether or not the bucket has room to spare.
+pub fn shaper_is_never_refused(start: Bucket, packet: Packet) -> Bool {
+  claim succeeds and result
+
+  var bucket = copy start
+  ready_ns = bucket.earliest_ns(packet.size) else return true
+  bucket.admit(packet.size, max(ready_ns, packet.arrival_ns)) == :conforms
+}
+
 // The next two laws use none of the spec functions in token_bucket.stet, so they'd catch a slip
 // that was made in both a spec function and the code.
 

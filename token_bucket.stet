@@ -152,8 +152,11 @@ pub fn Bucket.admit(edit self, size: Tokens, arrival_ns: Int) -> Verdict fails T
 }
 
 // Returns the first time, from `latest_ns` on, at which a packet would conform if nothing else were
-// taken first. A shaper holds the packet until then. Returns none if there's no such time, because
-// the packet is too large, the rate is zero, or the time wouldn't fit in an Int.
+// taken first. Returns none if there's no such time, because the packet is too large, the rate is
+// zero, or the time wouldn't fit in an Int.
+//
+// After an idle spell that time is in the past. So a shaper admits the packet at that time or at
+// its arrival, whichever is later.
 pub fn Bucket.earliest_ns(self, size: Tokens) -> Int? {
   claim if result is some(first) { first >= @latest_ns }
   claim every time_ns: Int {
