@@ -37,6 +37,7 @@ meter and a shaper in both modes. Build it with `stet build demo/main.stet -o tm
   or `Clock.monotonic_micros() * 1000`. The field `latest_ns` is the latest that the bucket has been
   given. `admit` and `refill` fail with `TimeWentBack` for an earlier one, and change nothing. To
   judge a straggler as if it had only just arrived, pass `max(arrival_ns, bucket.latest_ns)`.
+  Don't pass a time that a sender chose, since one far in the future stops all refills until then.
 - **Rates** are per second, unless you set `period_ns`. For three tokens a minute, write
   `Limits { rate: 3, period_ns: 60_000_000_000, burst: 3, max_packet: 1 }`.
 - **Sizes and limits** are `Tokens`, which is any Int from 0 up. Passing a negative number panics in
@@ -78,8 +79,9 @@ its 128-bit arithmetic.
 - A packet conforms exactly when the rules above say so, and never while the balance is negative.
   It then costs exactly its size, and otherwise nothing. It's `:too_large` exactly when a full bucket
   would refuse it.
-- Nobody is locked out. Whatever has been sent or borrowed, once the rate has had time to earn one
-  maximum packet, any packet that isn't too large conforms.
+- Waiting is bounded. Whatever has been sent or borrowed, any packet that isn't too large conforms
+  once the rate has had time to earn one maximum packet, counting from `latest_ns`. That's if no
+  other packet is taken first, so small packets can keep a large one out of a strict bucket.
 - The packets that conform in any stretch of time add up to no more than one burst plus what the
   rate earns in that time, plus one maximum packet if the bucket borrows.
 - A shaper is never refused a packet that has an earliest time. If its packets are all waiting and
@@ -91,7 +93,7 @@ its 128-bit arithmetic.
   `TimeWentBack` holds the two times.
 - No public method that edits a bucket changes its limits or its mode, turns its time back, adds
   more than the rate has earned, or takes anything while it's in debt. One that's added later has to
-  prove that too, though a function that builds a new bucket doesn't.
+  prove that too. A function that builds a new bucket, or that isn't a method, wouldn't have to.
 - `Bucket.borrowing` is the only way to turn borrowing on. It's proved that a bucket that borrows
   holds a permit, however it was built, and the compiler lets no other function that
   token_bucket.stet offers call for one. That nothing else makes a permit is only tested.

@@ -185,3 +185,21 @@ test "after an idle hour the earliest time is in the past, but a shaper sends ju
     expect bucket.admit(1000, send_ns) == :conforms
   }
 }
+
+test "one time far in the future stops the refills, even if its packet is refused" {
+  var bucket = drained(link)
+  expect bucket.admit(9000, Int.max_value()) == :too_large
+  expect bucket.admit(1, 60 * second) fails TimeWentBack { .. }
+
+  // Packets that are judged as stragglers get one burst, and then nothing.
+  for size in [1500, 1500] { expect bucket.admit(size, bucket.latest_ns) == :conforms }
+  expect bucket.admit(1, max(3600 * second, bucket.latest_ns)) == :too_early
+}
+
+test "small packets can keep a large one out of a strict bucket" {
+  var bucket = drained(link)
+  for seconds in 1..=100 {
+    expect bucket.admit(1500, seconds * second) == :too_early
+    expect bucket.admit(1000, seconds * second) == :conforms
+  }
+}
