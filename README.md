@@ -42,9 +42,9 @@ meter and a shaper in both modes. Build it with `stet build demo/main.stet -o tm
   `Limits { rate: 3, period_ns: 60_000_000_000, burst: 3, max_packet: 1 }`.
 - **Sizes and limits** are `Tokens`, which is any Int from 0 up. Passing a negative number panics in
   your code, so check one from outside with `Tokens.of(n)`.
-- **A shaper** admits and sends each packet at `max(earliest, arrival_ns)`. After an idle spell
-  `earliest_ns` is in the past, and admitting packets at that time would let all that the spell
-  earned through at once, far beyond the burst.
+- **A shaper** admits and sends each packet at its `earliest_ns` or its arrival, whichever is later.
+  After an idle spell `earliest_ns` is in the past, and admitting packets at that time would let all
+  that the spell earned through at once, far beyond the burst.
 - **To get the whole rate, leave room to spare.** A wait is rounded up to a nanosecond, and what
   doesn't fit in the bucket by then is lost. So make the burst at least what one nanosecond earns,
   plus your largest packet if the bucket is strict.
