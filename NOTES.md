@@ -1,20 +1,11 @@
 # Notes
 
 ## Open questions about the spec
-- **What if arrival times go backward?** The spec doesn't say. The call fails and changes nothing,
-  since judging the packet at a later time could spend tokens that weren't there when it arrived.
-- **Should a time far in the future be refused?** It's accepted, even with a packet that's too
-  large, since the bucket can't tell it from a long idle spell. Every earlier time then fails, and
-  only a new bucket recovers. The alternative is a limit on the gap between calls.
-- **Should a shaper with no room to spare get the whole rate?** It doesn't, since each wait is
-  rounded up to a nanosecond and the excess spills. At 100 Gb/s, with packets and a strict burst of
-  64 bytes, it gets 85%. The alternative is to let the balance exceed the burst by what a nanosecond
-  earns, which the spec rules out.
-- **May the maximum packet be larger than the burst?** It may, since that's where borrowing helps
-  most. A strict bucket can never hold enough for a packet above its burst, and calls it too large.
-- **Does a new bucket start full?** It does.
+There are none.
 
 ## Rules that must always hold
+The rate, the burst size and the maximum packet are those in force at the time.
+
 1. I get exactly the rate that I set, however often or seldom I ask: no split of an interval gains
    or loses any part of a token.
 2. However long the link is idle, the balance never exceeds the burst size.
@@ -25,11 +16,32 @@
 6. A packet that conforms costs exactly its size, and one that doesn't costs nothing.
 7. If I forbid borrowing as the README says, no part of my project that turns it on builds, even
    through a library.
+8. Changing limits never makes a token or forgives a debt. However often I change them, what
+   conforms in any stretch of time is at most the balance at its start, plus what each rate earned
+   while in force, plus, if I borrow, the maximum packet in force at its end.
+9. A change of limits costs me only what's above the new burst, and, if it has a different period of
+   P nanoseconds, what's lost by rounding the balance down to a multiple of 1/P of a token.
+10. A change that fails leaves the bucket exactly as it was.
+11. Nothing but `change_limits` changes a bucket's limits, and nothing changes its mode.
 
 ## Other rules
-- A rate of zero is allowed, and makes a fixed allowance that never refills.
+- A new bucket starts full.
+- A call whose time goes back fails, and changes nothing. A change of limits fails that way whatever
+  the debt.
+- A time far in the future is accepted, even with a packet that's too large. Every earlier time then
+  fails, and only a new bucket recovers.
+- A shaper with no room to spare may fall short of the rate, since each wait is rounded up to a
+  nanosecond and the excess spills. At 100 Gb/s, with packets and a strict burst of 64 bytes, it
+  gets 85%.
+- The maximum packet may exceed the burst. A strict bucket calls a packet above its burst too large.
+- A rate of zero is allowed, and pauses earning. What's held can still be spent, and a later change
+  earns nothing for the pause.
 - A burst of zero is allowed. With borrowing, that spaces packets evenly, by the time that each
   takes at the rate, rounded up to a nanosecond.
-- Packets may share an arrival time, and are judged in the order of the calls.
-- A packet that's refused still moves `latest_ns` up to its arrival time.
+- Packets and changes of limits may share a time, and count in the order of the calls.
+- A packet that's refused still moves `latest_ns` up to its arrival time. A change moves it only if
+  it's accepted.
+- A change is refused if the debt at its time is more than the new maximum packet, by even part of a
+  token. The refusal gives the first nanosecond at which it would be accepted, or none if the
+  current rate is zero or that would be later than the largest Int.
 - `earliest_ns` also returns none if the time would be later than the largest Int.
