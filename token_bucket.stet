@@ -165,7 +165,12 @@ pub fn Bucket.earliest_ns(self, size: Tokens) -> Int? {
     }
   }
 
-  allowed = try @allowed_shortfall(size)
+  @first_ns_within(try @allowed_shortfall(size))
+}
+
+// Returns the first time, from `latest_ns` on, at which refills leave a shortfall of no more than
+// `allowed`, or none if there's no such time.
+fn Bucket.first_ns_within(self, allowed: U128) -> Int? {
   missing = @shortfall.checked_sub(allowed) else u128.zero
   if missing == u128.zero { return @latest_ns }
   if @limits.rate == 0 { return none }
