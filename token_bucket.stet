@@ -31,7 +31,7 @@ pub data Limits {
 }
 
 // A packet that's too early is short of tokens. One that's too large wouldn't conform even if the
-// bucket were full, so there's no point in keeping it for later.
+// bucket were full, so waiting won't help it unless the limits change.
 pub type Verdict = conforms | too_early | too_large
 
 // A call gave a time before the latest one that the bucket had been given.
@@ -39,6 +39,19 @@ pub data TimeWentBack { given_ns: Int, latest_ns: Int }
 
 TimeWentBack is Shown {
   fn text(self) -> Text { "the time went back from {@latest_ns} ns to {@given_ns} ns" }
+}
+
+// A change of limits would have left the bucket owing more than its new maximum packet. The same
+// change would be accepted from `earliest_ns` on, if nothing else were done first. That's none if
+// the current rate is zero, or the time wouldn't fit in an Int.
+pub data DebtTooDeep { earliest_ns: Int? }
+
+DebtTooDeep is Shown {
+  fn text(self) -> Text {
+    problem = "the debt is more than the new maximum packet"
+    time_ns = @earliest_ns else return "{problem}, and waiting won't help"
+    "{problem} until {time_ns} ns"
+  }
 }
 
 // Amounts are counted in parts, and a token is `period_ns` parts. Each nanosecond then adds exactly
@@ -57,17 +70,21 @@ pub type Bucket {
   // The upper bound needs no work for as long as the shortfall is unsigned.
   claim @exact_balance() <= @limits.parts(@limits.burst)
   claim @exact_balance() >= if @may_borrow { -@limits.parts(@limits.max_packet) } else { 0 }
-  claim every pub method { @limits == old @limits and @may_borrow == old @may_borrow }
+  claim every pub method { @may_borrow == old @may_borrow }
+  claim every pub method except [change_limits] { @limits == old @limits }
 
-  // Tokens only come from the passing of time, and no stretch of time pays twice.
-  claim every pub method {
-    @latest_ns >= old @latest_ns and @exact_balance() <= (old self).balance_at(@latest_ns)
-  }
-
-  // Nothing is taken from a bucket that's in debt.
+  // Tokens only come from the passing of time, and no stretch of time pays twice. Each balance is
+  // multiplied by the other's period, as their parts may differ in size.
   claim every pub method {
     held = (old self).balance_at(@latest_ns)
-    if held < 0 { @exact_balance() == held }
+    @latest_ns >= old @latest_ns
+      and @exact_balance() * old @limits.period_ns <= held * @limits.period_ns
+  }
+
+  // Nothing is taken from a bucket that's in debt, except by rounding it to a different period.
+  claim every pub method {
+    held = (old self).balance_at(@latest_ns)
+    if held < 0 and @limits.period_ns == old @limits.period_ns { @exact_balance() == held }
   }
 
 // Makes a full bucket, in which a packet conforms only if the bucket already holds its whole size.
@@ -152,8 +169,8 @@ pub fn Bucket.admit(edit self, size: Tokens, arrival_ns: Int) -> Verdict fails T
 }
 
 // Returns the first time, from `latest_ns` on, at which a packet would conform if nothing else were
-// taken first. Returns none if there's no such time, because the packet is too large, the rate is
-// zero, or the time wouldn't fit in an Int.
+// taken first and the limits stayed the same. Returns none if there's no such time, because the
+// packet is too large, the rate is zero, or the time wouldn't fit in an Int.
 //
 // After an idle spell that time is in the past. So a shaper admits the packet at that time or at
 // its arrival, whichever is later.
@@ -166,6 +183,37 @@ pub fn Bucket.earliest_ns(self, size: Tokens) -> Int? {
   }
 
   @first_ns_within(try @allowed_shortfall(size))
+}
+
+// Refills up to `now_ns` under the old limits, and follows the new ones from then on. The balance
+// carries over, with its fraction and any debt, except that it's cut to the new burst, and rounded
+// down to a multiple of 1 / `period_ns` of a token. A change that fails changes nothing.
+pub fn Bucket.change_limits(edit self, limits: Limits, now_ns: Int)
+    fails TimeWentBack | DebtTooDeep {
+  // This refills a copy, since a refusal mustn't even move `latest_ns`.
+  var refilled = copy self
+  refilled.refill(now_ns)
+
+  // This is the shortfall at which the debt is exactly the new maximum packet.
+  allowed = u128.mul_wide(u64(@limits.burst) + u64(limits.max_packet), u64(@limits.period_ns))
+  if allowed < refilled.shortfall { fail DebtTooDeep { earliest_ns: @first_ns_within(allowed) } }
+  self = Bucket { ..refilled, limits, shortfall: refilled.shortfall_under(limits) }
+}
+
+// Returns the shortfall that stands for this balance under other limits, rounded up to their parts.
+fn Bucket.shortfall_under(self, limits: Limits) -> U128 {
+  // Whole tokens and the fraction are converted apart, as the shortfall times a period could take
+  // 190 bits.
+  old_period = u64(@limits.period_ns)
+  new_period = u64(limits.period_ns)
+  (tokens, parts) = @shortfall.divmod(U128 { low: old_period }) else panic("a period isn't 0")
+  missing = i128(tokens.low) + limits.burst - @limits.burst
+
+  // What doesn't fit in the new burst spills.
+  if missing < 0 { return u128.zero }
+  whole = u128.mul_wide(u64(missing), new_period)
+  fraction = divide_up(u128.mul_wide(parts.low, new_period), old_period)
+  whole.checked_add(fraction) else panic("the shortfall is bounded")
 }
 
 // Returns the first time, from `latest_ns` on, at which refills leave a shortfall of no more than
