@@ -1,6 +1,6 @@
 // Compares the package with a slow bucket that's written from the spec's words. The model keeps
 // whole tokens and a fraction, and lives through every nanosecond.
-import token_bucket { Bucket, Limits }
+import token_bucket { Bucket, DebtTooDeep, Limits }
 
 type Model { limits: Limits, may_borrow: Bool, tokens: Int, fraction: Int = 0, now: Int }
 
@@ -36,8 +36,37 @@ fn Model.first_chance(self, size: Int) -> Int? {
   none
 }
 
+// The fraction only adds to the tokens, so a debt with one is less than a whole `-tokens`.
+fn Model.owes_more_than(self, amount: Int) -> Bool { @tokens < -amount }
+
+fn Model.first_chance_to_change(self, limits: Limits) -> Int? {
+  var future = copy self
+  for _ in 0..=longest_refill {
+    if not future.owes_more_than(limits.max_packet) { return future.now }
+    future.tick()
+  }
+
+  none
+}
+
+fn Model.change(edit self, limits: Limits) {
+  // This counts up to the last multiple of the new fraction that isn't above the old one.
+  var fraction = 0
+  while (fraction + 1) * @limits.period_ns <= @fraction * limits.period_ns { fraction += 1 }
+  @fraction = fraction
+  @limits = limits
+  if @tokens >= limits.burst {
+    @tokens = limits.burst
+    @fraction = 0
+  }
+}
+
 type Small = Int where 0 <= it <= 9
-type Step = wait(Small) | send(Small) | refill
+
+type SmallLimits { rate: Small, burst: Small, max_packet: Small, period_ns: Small }
+  where period_ns >= 1
+
+type Step = wait(Small) | send(Small) | refill | change(SmallLimits)
 
 test "a bucket agrees with the model" (
   rate: Small,
@@ -58,14 +87,35 @@ test "a bucket agrees with the model" (
       }
       :refill => bucket.refill(model.now)
       :send(size) => {
+        full = Model { ..model, tokens: model.limits.burst }
         verdict = bucket.admit(size, model.now)
         expect (verdict == :conforms) == model.accepts(size)
-        expect (verdict == :too_large) == not Model { ..model, tokens: burst }.accepts(size)
+        expect (verdict == :too_large) == not full.accepts(size)
         if model.accepts(size) { model.tokens -= size }
         expect bucket.earliest_ns(size) == model.first_chance(size)
       }
+      :change(small) => {
+        wanted = Limits {
+          rate: small.rate,
+          burst: small.burst,
+          max_packet: small.max_packet,
+          period_ns: small.period_ns,
+        }
+
+        if model.owes_more_than(wanted.max_packet) {
+          before = bucket
+          first = model.first_chance_to_change(wanted)
+          expect bucket.change_limits(wanted, model.now) fails DebtTooDeep { earliest_ns: first }
+          expect bucket == before
+          continue
+        }
+
+        bucket.change_limits(wanted, model.now)
+        model.change(wanted)
+      }
     }
 
+    expect bucket.limits == model.limits and bucket.latest_ns == model.now
     expect bucket.balance() == model.tokens
   }
 }
