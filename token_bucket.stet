@@ -190,6 +190,27 @@ pub fn Bucket.earliest_ns(self, size: Tokens) -> Int? {
 // down to a multiple of 1 / `period_ns` of a token. A change that fails changes nothing.
 pub fn Bucket.change_limits(edit self, limits: Limits, now_ns: Int)
     fails TimeWentBack | DebtTooDeep {
+  spec before = old self
+
+  claim fails == (now_ns < before.latest_ns or before.owes_more_than(limits.max_packet, now_ns))
+  claim if fails { identical(self, before) }
+  claim if fails TimeWentBack(error) {
+    now_ns < @latest_ns and error.given_ns == now_ns and error.latest_ns == @latest_ns
+  }
+
+  claim if fails DebtTooDeep(error) {
+    now_ns >= @latest_ns and every time_ns: Int {
+      (time_ns >= @latest_ns and not before.owes_more_than(limits.max_packet, time_ns))
+        == (error.earliest_ns is some(first) and first <= time_ns)
+    }
+  }
+
+  claim if succeeds {
+    @limits == limits
+      and @latest_ns == now_ns
+      and limits.carries_over(@exact_balance(), before.balance_at(now_ns), before.limits)
+  }
+
   // This refills a copy, since a refusal mustn't even move `latest_ns`.
   var refilled = copy self
   refilled.refill(now_ns)
@@ -197,17 +218,32 @@ pub fn Bucket.change_limits(edit self, limits: Limits, now_ns: Int)
   // This is the shortfall at which the debt is exactly the new maximum packet.
   allowed = u128.mul_wide(u64(@limits.burst) + u64(limits.max_packet), u64(@limits.period_ns))
   if allowed < refilled.shortfall { fail DebtTooDeep { earliest_ns: @first_ns_within(allowed) } }
-  self = Bucket { ..refilled, limits, shortfall: refilled.shortfall_under(limits) }
+  shortfall = refilled.shortfall_under(limits)
+  spec carried = limits.parts(limits.burst) - shortfall.value()
+  proof whole_tokens_carry_over(limits, carried, refilled.exact_balance(), @limits, 0)
+  proof whole_tokens_carry_over(
+    limits,
+    carried,
+    refilled.exact_balance(),
+    @limits,
+    -limits.max_packet,
+  )
+  self = Bucket { ..refilled, limits, shortfall }
 }
 
 // Returns the shortfall that stands for this balance under other limits, rounded up to their parts.
 fn Bucket.shortfall_under(self, limits: Limits) -> U128 {
+  claim limits.carries_over(limits.parts(limits.burst) - result.value(), @exact_balance(), @limits)
+
   // Whole tokens and the fraction are converted apart, as the shortfall times a period could take
   // 190 bits.
   old_period = u64(@limits.period_ns)
   new_period = u64(limits.period_ns)
   (tokens, parts) = @shortfall.divmod(U128 { low: old_period }) else panic("a period isn't 0")
+  prove tokens.value() <= @limits.burst + @limits.max_packet
+  prove tokens.value() == tokens.low and parts.value() == parts.low
   missing = i128(tokens.low) + limits.burst - @limits.burst
+  prove @exact_balance() == (limits.burst - missing) * old_period - parts.low
 
   // What doesn't fit in the new burst spills.
   if missing < 0 { return u128.zero }
@@ -268,4 +304,29 @@ pub spec fn Bucket.would_conform(self, size: Int, time_ns: Int) -> Bool {
 // The largest packet that conforms in a full bucket.
 pub spec fn Bucket.largest_packet(self) -> Int {
   if @may_borrow { @limits.max_packet } else { min(@limits.max_packet, @limits.burst) }
+}
+
+// Whether the debt at a later time is more than this many tokens, if nothing is taken before then.
+pub spec fn Bucket.owes_more_than(self, tokens: Int, time_ns: Int) -> Bool {
+  @balance_at(time_ns) < -@limits.parts(tokens)
+}
+
+// Whether `balance` is the most parts under these limits that fit in the burst, and are worth no
+// more than `held` parts were under the previous ones.
+pub spec fn Limits.carries_over(self, balance: Int, held: Int, previous: Limits) -> Bool {
+  balance <= @parts(@burst)
+    and balance * previous.period_ns <= held * @period_ns
+    and (balance == @parts(@burst) or (balance + 1) * previous.period_ns > held * @period_ns)
+}
+
+// Rounding never takes a balance below a whole number of tokens that it had reached.
+proof fn whole_tokens_carry_over(
+  limits: Limits,
+  balance: Int,
+  held: Int,
+  previous: Limits,
+  tokens: Int,
+) {
+  require limits.carries_over(balance, held, previous), tokens <= limits.burst
+  claim if held >= previous.parts(tokens) { balance >= limits.parts(tokens) }
 }
