@@ -3,7 +3,7 @@
 
 must be proved
 
-import ./token_bucket { Bucket, Tokens }
+import ./token_bucket { Bucket, Limits, Tokens }
 
 // Refills don't drift: stopping at any times on the way leaves the very same bucket as one refill.
 pub fn split_refill_equals_whole(start: Bucket, stops_ns: [Int], end_ns: Int) -> ProofOnly<Bool> {
@@ -149,4 +149,95 @@ pub fn waiting_is_bounded(start: Bucket, packet: Packet) -> Bool {
 
   var bucket = copy start
   bucket.admit(packet.size, packet.arrival_ns) == :conforms
+}
+
+// The remaining laws are about changes of limits.
+
+pub type Call = admit(Packet) | refill(Int) | change_limits(Limits, Int)
+
+// An exact number of tokens, for adding up what was earned under different periods.
+spec data Fraction { numerator: Int, denominator: Int }
+
+spec fn Fraction.plus(self, parts: Int, period_ns: Int) -> Fraction {
+  Fraction {
+    numerator: @numerator * period_ns + parts * @denominator,
+    denominator: @denominator * period_ns,
+  }
+}
+
+spec fn Fraction.is_at_least(self, parts: Int, period_ns: Int) -> Bool {
+  @denominator > 0 and parts * @denominator <= @numerator * period_ns
+}
+
+// Changing limits never makes a token or forgives a debt. From any state, whatever calls are made,
+// the packets that conform add up to no more than the balance at the start and what each rate earns
+// while it's in force. Borrowing adds the maximum packet that's in force at the end.
+pub fn traffic_is_bounded_across_changes(start: Bucket, calls: [Call]) -> ProofOnly<Bool> {
+  claim result
+
+  spec var allowance = Fraction {
+    numerator: start.exact_balance(),
+    denominator: start.limits.period_ns,
+  }
+
+  spec var passed = 0
+  var bucket = copy start
+  for call in calls {
+    invariant bucket.may_borrow == start.may_borrow
+    invariant allowance.is_at_least(
+      bucket.limits.parts(passed) + bucket.exact_balance(),
+      bucket.limits.period_ns,
+    )
+
+    spec before = bucket
+    spec spent = before.limits.parts(passed) + before.exact_balance()
+    match call {
+      :admit(packet) => {
+        verdict = bucket.admit(packet.size, packet.arrival_ns) catch _ { continue }
+        if verdict == :conforms {
+          spec passed += packet.size
+        }
+      }
+      :refill(now_ns) => bucket.refill(now_ns) catch _ { continue }
+      :change_limits(limits, now_ns) => bucket.change_limits(limits, now_ns) catch _ { continue }
+    }
+
+    spec earned = before.limits.rate * (bucket.latest_ns - before.latest_ns)
+    proof adding_keeps_order(allowance, spent, earned, before.limits.period_ns)
+    spec allowance = allowance.plus(earned, before.limits.period_ns)
+    proof order_is_transitive(
+      allowance,
+      spent + earned,
+      before.limits.period_ns,
+      bucket.limits.parts(passed) + bucket.exact_balance(),
+      bucket.limits.period_ns,
+    )
+  }
+
+  spec credit = if start.may_borrow { bucket.limits.max_packet } else { 0 }
+  proof order_is_transitive(
+    allowance,
+    bucket.limits.parts(passed) + bucket.exact_balance(),
+    bucket.limits.period_ns,
+    passed - credit,
+    1,
+  )
+  proof_only(allowance.is_at_least(passed - credit, 1))
+}
+
+proof fn adding_keeps_order(total: Fraction, parts: Int, added: Int, period_ns: Int) {
+  require period_ns > 0, total.is_at_least(parts, period_ns)
+  claim total.plus(added, period_ns).is_at_least(parts + added, period_ns)
+}
+
+proof fn order_is_transitive(
+  total: Fraction,
+  parts: Int,
+  period_ns: Int,
+  less: Int,
+  less_period_ns: Int,
+) {
+  require period_ns > 0, less_period_ns > 0
+  require total.is_at_least(parts, period_ns), less * period_ns <= parts * less_period_ns
+  claim total.is_at_least(less, less_period_ns)
 }
