@@ -3,7 +3,7 @@
 
 must be proved
 
-import ./token_bucket { Bucket, Limits, Tokens }
+import ./token_bucket { Bucket, DebtTooDeep, Limits, Tokens }
 
 // Refills don't drift: stopping at any times on the way leaves the very same bucket as one refill.
 pub fn split_refill_equals_whole(start: Bucket, stops_ns: [Int], end_ns: Int) -> ProofOnly<Bool> {
@@ -240,4 +240,56 @@ proof fn order_is_transitive(
   require period_ns > 0, less_period_ns > 0
   require total.is_at_least(parts, period_ns), less * period_ns <= parts * less_period_ns
   claim total.is_at_least(less, less_period_ns)
+}
+
+// The last three laws are stated without the spec functions in token_bucket.stet.
+
+// Giving the same limits again leaves the very same bucket as a refill.
+pub fn same_limits_are_a_refill(start: Bucket, now_ns: Int) -> ProofOnly<Bool> {
+  require start.latest_ns <= now_ns
+  claim succeeds and result
+
+  var changed = copy start, refilled = copy start
+  changed.change_limits(start.limits, now_ns)
+  refilled.refill(now_ns)
+  proof_only(identical(changed, refilled))
+}
+
+// A change is refused exactly when the balance that a caller can read shows too deep a debt.
+// Otherwise it neither adds nor takes a whole token, apart from those above the new burst.
+pub fn change_follows_the_balance(start: Bucket, limits: Limits, now_ns: Int) -> Bool {
+  require start.latest_ns <= now_ns
+  claim succeeds and result
+
+  var watched = copy start, bucket = copy start
+  watched.refill(now_ns)
+  held = watched.balance()
+  bucket.change_limits(limits, now_ns) catch DebtTooDeep(_) { return held < -limits.max_packet }
+  prove bucket.exact_balance() * start.limits.period_ns
+    < start.limits.parts(held + 1) * limits.period_ns
+  prove bucket.exact_balance() < limits.parts(held + 1)
+  prove watched.exact_balance() * limits.period_ns >= start.limits.parts(held) * limits.period_ns
+  prove bucket.exact_balance() >= limits.parts(min(held, limits.burst))
+  held >= -limits.max_packet and bucket.balance() == min(held, limits.burst)
+}
+
+// A change that's refused and then tried again is accepted exactly from the time that it was told.
+pub fn refusal_says_when_to_retry(
+  start: Bucket,
+  limits: Limits,
+  now_ns: Int,
+  retry_ns: Int,
+) -> Bool {
+  require start.latest_ns <= now_ns
+  claim succeeds and result
+
+  var bucket = copy start
+  bucket.change_limits(limits, now_ns) catch DebtTooDeep(refusal) {
+    is_due = refusal.earliest_ns is some(first) and first <= retry_ns
+    bucket.change_limits(limits, retry_ns) catch _ { return not is_due }
+    return is_due
+  }
+
+  // The law is only about a change that's refused.
+  true
 }
