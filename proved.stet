@@ -91,6 +91,8 @@ pub fn shaper_gets_the_whole_rate(start: Bucket, sizes: [Tokens]) -> ProofOnly<B
   for size in sizes {
     invariant limits.parts(sent) + bucket.exact_balance()
       == start.exact_balance() + limits.rate * (bucket.latest_ns - start.latest_ns)
+
+    // Once the shaper has had to wait, it holds less than one nanosecond earns.
     invariant bucket.latest_ns == start.latest_ns or bucket.exact_balance() < limits.rate
 
     send_ns = bucket.earliest_ns(size) else continue
@@ -184,13 +186,15 @@ pub fn traffic_is_bounded_across_changes(start: Bucket, calls: [Call]) -> ProofO
   var bucket = copy start
   for call in calls {
     invariant bucket.may_borrow == start.may_borrow
+
+    // The allowance covers all that has conformed, and the balance too.
     invariant allowance.is_at_least(
       bucket.limits.parts(passed) + bucket.exact_balance(),
       bucket.limits.period_ns,
     )
 
     spec before = bucket
-    spec spent = before.limits.parts(passed) + before.exact_balance()
+    spec covered = before.limits.parts(passed) + before.exact_balance()
     match call {
       :admit(packet) => {
         verdict = bucket.admit(packet.size, packet.arrival_ns) catch _ { continue }
@@ -203,11 +207,10 @@ pub fn traffic_is_bounded_across_changes(start: Bucket, calls: [Call]) -> ProofO
     }
 
     spec earned = before.limits.rate * (bucket.latest_ns - before.latest_ns)
-    proof adding_keeps_order(allowance, spent, earned, before.limits.period_ns)
     spec allowance = allowance.plus(earned, before.limits.period_ns)
     proof order_is_transitive(
       allowance,
-      spent + earned,
+      covered + earned,
       before.limits.period_ns,
       bucket.limits.parts(passed) + bucket.exact_balance(),
       bucket.limits.period_ns,
@@ -215,19 +218,7 @@ pub fn traffic_is_bounded_across_changes(start: Bucket, calls: [Call]) -> ProofO
   }
 
   spec credit = if start.may_borrow { bucket.limits.max_packet } else { 0 }
-  proof order_is_transitive(
-    allowance,
-    bucket.limits.parts(passed) + bucket.exact_balance(),
-    bucket.limits.period_ns,
-    passed - credit,
-    1,
-  )
   proof_only(allowance.is_at_least(passed - credit, 1))
-}
-
-proof fn adding_keeps_order(total: Fraction, parts: Int, added: Int, period_ns: Int) {
-  require period_ns > 0, total.is_at_least(parts, period_ns)
-  claim total.plus(added, period_ns).is_at_least(parts + added, period_ns)
 }
 
 proof fn order_is_transitive(

@@ -219,15 +219,7 @@ pub fn Bucket.change_limits(edit self, limits: Limits, now_ns: Int)
   allowed = u128.mul_wide(u64(@limits.burst) + u64(limits.max_packet), u64(@limits.period_ns))
   if allowed < refilled.shortfall { fail DebtTooDeep { earliest_ns: @first_ns_within(allowed) } }
   shortfall = refilled.shortfall_under(limits)
-  spec carried = limits.parts(limits.burst) - shortfall.value()
-  proof whole_tokens_carry_over(limits, carried, refilled.exact_balance(), @limits, 0)
-  proof whole_tokens_carry_over(
-    limits,
-    carried,
-    refilled.exact_balance(),
-    @limits,
-    -limits.max_packet,
-  )
+  proof debt_stays_bounded(refilled, limits, limits.parts(limits.burst) - shortfall.value())
   self = Bucket { ..refilled, limits, shortfall }
 }
 
@@ -243,7 +235,6 @@ fn Bucket.shortfall_under(self, limits: Limits) -> U128 {
   prove tokens.value() <= @limits.burst + @limits.max_packet
   prove tokens.value() == tokens.low and parts.value() == parts.low
   missing = i128(tokens.low) + limits.burst - @limits.burst
-  prove @exact_balance() == (limits.burst - missing) * old_period - parts.low
 
   // What doesn't fit in the new burst spills.
   if missing < 0 { return u128.zero }
@@ -319,14 +310,9 @@ pub spec fn Limits.carries_over(self, balance: Int, held: Int, previous: Limits)
     and (balance == @parts(@burst) or (balance + 1) * previous.period_ns > held * @period_ns)
 }
 
-// Rounding never takes a balance below a whole number of tokens that it had reached.
-proof fn whole_tokens_carry_over(
-  limits: Limits,
-  balance: Int,
-  held: Int,
-  previous: Limits,
-  tokens: Int,
-) {
-  require limits.carries_over(balance, held, previous), tokens <= limits.burst
-  claim if held >= previous.parts(tokens) { balance >= limits.parts(tokens) }
+// Rounding can't take a debt past the new maximum packet, since that's a whole number of tokens.
+proof fn debt_stays_bounded(bucket: Bucket, limits: Limits, balance: Int) {
+  require limits.carries_over(balance, bucket.exact_balance(), bucket.limits)
+  require bucket.exact_balance() >= -bucket.limits.parts(limits.max_packet)
+  claim balance >= -limits.parts(limits.max_packet)
 }
