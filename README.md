@@ -16,28 +16,36 @@ fn main() {
     match bucket.admit(1500, arrival_ns) {
       :conforms => Console.print("sent, with {bucket.balance()} left")
       :too_early => Console.print("held or dropped")
-      :too_large => Console.print("dropped, since it can never conform")
+      :too_large => Console.print("dropped, since it's too large under the current limits")
     }
   }
 }
 ```
-That prints `sent, with 500 left`, `held or dropped` and `sent, with 0 left`. demo/main.stet has a
-meter and a shaper in both modes. Build it with `stet build demo/main.stet -o tmp/demo`.
+That prints:
+```text
+sent, with 500 left
+held or dropped
+sent, with 0 left
+```
+demo/main.stet has a meter and a shaper in both modes. Build it with
+`stet build demo/main.stet -o tmp/demo`.
 
 | Call | What it does |
 |-|-|
 | `Bucket(limits, now_ns)` | Makes a full, strict bucket. A packet conforms only if the bucket holds its whole size. |
 | `Bucket.borrowing(limits, now_ns)` | Makes a full bucket that lends. See below. |
 | `admit(size, arrival_ns)` | Refills, says whether the packet conforms, and takes its size if it does. |
-| `earliest_ns(size)` | Returns the first time from `latest_ns` on at which the packet would conform, or none if it never would. |
+| `earliest_ns(size)` | Returns the first time from `latest_ns` on at which the packet would conform, or none if it never would under the current limits. |
 | `refill(now_ns)` | Brings the bucket up to a time, with no packet. |
 | `balance()` | Returns the balance at `latest_ns`, rounded down. The bucket keeps the fraction. |
+| `change_limits(limits, now_ns)` | Refills, and follows new limits from then on. See below. |
 
 - **Times** are Ints of nanoseconds on any clock that never goes back, such as `FineClock.nanos()`
   or `Clock.monotonic_micros() * 1000`. The field `latest_ns` is the latest that the bucket has been
-  given. `admit` and `refill` fail with `TimeWentBack` for an earlier one, and change nothing. To
-  judge a straggler as if it had only just arrived, pass `max(arrival_ns, bucket.latest_ns)`.
-  Don't pass a time that a sender chose, since one far in the future stops all refills until then.
+  given. `admit`, `refill` and `change_limits` fail with `TimeWentBack` for an earlier one, and
+  change nothing. To judge a straggler as if it had only just arrived, pass
+  `max(arrival_ns, bucket.latest_ns)`. Don't pass a time that a sender chose, since one far in the
+  future stops all refills until then.
 - **Rates** are per second, unless you set `period_ns`. For three tokens a minute, write
   `Limits { rate: 3, period_ns: 60_000_000_000, burst: 3, max_packet: 1 }`.
 - **Sizes and limits** are `Tokens`, which is any Int from 0 up. Passing a negative number panics in
@@ -50,10 +58,81 @@ meter and a shaper in both modes. Build it with `stet build demo/main.stet -o tm
   plus your largest packet if the bucket is strict.
 - **A Bucket is a plain value,** and a copy has its own tokens. Pass it with `edit` to spend from it.
 
+## Changing limits
+`change_limits` gives a bucket a new rate, period, burst and maximum packet, and keeps its balance
+and its mode. You can call it in a project that forbids borrowing.
+
+```stet
+import acme/token_bucket { Bucket, Limits }
+
+fn main() {
+  var bucket = Bucket(Limits { rate: 1000, burst: 2000, max_packet: 1500 }, 0)
+  Console.print("{bucket.admit(1500, 0)}, with {bucket.balance()} left")
+
+  // Half a second later, slow down to 100 bytes a second, and keep the other limits.
+  bucket.change_limits(Limits { ..bucket.limits, rate: 100 }, 500_000_000)
+  Console.print("{bucket.balance()} carried over, at a rate of {bucket.limits.rate}")
+
+  // An earliest time from before the change is out of date, so ask again.
+  if bucket.earliest_ns(1500) is some(time_ns) { Console.print("next at {time_ns} ns") }
+}
+```
+That prints:
+```text
+conforms, with 500 left
+1000 carried over, at a rate of 100
+next at 5500000000 ns
+```
+
+- **Call it when the time comes.** The bucket earns under the old limits up to `now_ns`, which
+  becomes `latest_ns`, so a change can't be booked ahead.
+- **Start from `..bucket.limits`** to keep the limits that you don't name. Without it, a period that
+  you leave out goes back to one second.
+- **The balance carries over,** with its fraction of a token and any debt. A higher burst adds
+  nothing. A burst below the balance cuts the balance to it, for good.
+- **A different period** of P nanoseconds rounds the balance down to a multiple of 1/P of a token,
+  so a debt rounds away from zero. If you change limits often, keep one period, and nothing is
+  rounded.
+- **A rate of zero** pauses earning. What's held can still be spent.
+- **A shaper must ask again** for `earliest_ns` after a change, even for a packet that had none. The
+  packet may now conform sooner, later or not at all.
+- **`:too_large` means too large under the current limits.** A change can make such a packet fit, or
+  make one that's waiting too large.
+- **A debt that's more than the new maximum packet** makes the whole change fail with `DebtTooDeep`,
+  and leaves the bucket as it was. Its `earliest_ns` is the first time at which the same change
+  would be accepted, if nothing else were done first. That's none if the current rate is zero, or
+  the time wouldn't fit in an Int. Only a bucket that borrows can be refused this way.
+
 ## Borrowing
 In a bucket from `Bucket.borrowing`, any packet up to `max_packet` conforms as long as the balance
 isn't negative, even one that's larger than the burst. That may leave a debt of up to one maximum
 packet. Until refills have repaid all of it, nothing conforms, not even an empty packet.
+
+So a lower maximum packet may have to wait:
+
+```stet
+import acme/token_bucket { Bucket, DebtTooDeep, Limits }
+
+fn main() {
+  var bucket = Bucket.borrowing(Limits { rate: 1000, burst: 500, max_packet: 1500 }, 0)
+  Console.print("{bucket.admit(1500, 0)}, with {bucket.balance()} left")
+
+  for now_ns in [100_000_000, 400_000_000] {
+    bucket.change_limits(Limits { ..bucket.limits, max_packet: 600 }, now_ns) catch DebtTooDeep(e) {
+      if e.earliest_ns is some(retry_ns) { Console.print("try again at {retry_ns} ns") }
+      continue
+    }
+
+    Console.print("changed, with {bucket.balance()} left")
+  }
+}
+```
+That prints:
+```text
+conforms, with -1000 left
+try again at 400000000 ns
+changed, with -600 left
+```
 
 To forbid borrowing in all of your project, and in the libraries that it uses, add this block to
 your package.stet.
@@ -70,7 +149,7 @@ you've granted that library borrowing.
 
 ## What's proved
 These hold for all limits, sizes and times. They rest on the claims of Stet's std, such as those of
-its 128-bit arithmetic.
+its 128-bit arithmetic. The rate, the burst and the maximum packet are those in force at the time.
 - A refill adds exactly the rate times the time that has passed, up to the burst. Splitting an
   interval at any times leaves the very same bucket as refilling it whole, and so does offering it
   packets that are refused.
@@ -81,19 +160,31 @@ its 128-bit arithmetic.
   would refuse it.
 - Waiting is bounded. Whatever has been sent or borrowed, any packet that isn't too large conforms
   once the rate has had time to earn one maximum packet, counting from `latest_ns`. That's if no
-  other packet is taken first, so small packets can keep a large one out of a strict bucket.
-- The packets that conform in any stretch of time add up to no more than one burst plus what the
-  rate earns in that time, plus one maximum packet if the bucket borrows.
-- A shaper is never refused a packet that has an earliest time. If its packets are all waiting and
-  the bucket has room to spare, as described above, it's done within a nanosecond of when the rate
-  has paid for them all.
+  other packet is taken first and the limits stay the same, so small packets can keep a large one
+  out of a strict bucket.
+- While the limits stay the same, the packets that conform in any stretch of time add up to no more
+  than one burst plus what the rate earns in that time, plus one maximum packet if the bucket
+  borrows.
+- However often the limits change, those packets add up to no more than the exact balance at the
+  start of the stretch, plus what each rate earned while in force, plus, if the bucket borrows, the
+  maximum packet in force at its end.
+- A change of limits carries over the exact balance, less only the cut to the new burst and the
+  rounding to a different period. Giving the same limits again leaves the very same bucket as a
+  refill.
+- While the limits stay the same, a shaper is never refused a packet that has an earliest time. If
+  its packets are all waiting and the bucket has room to spare, as described above, it's done within
+  a nanosecond of when the rate has paid for them all.
 - `earliest_ns` is neither early nor late by a nanosecond, and `balance` is the exact balance rounded
   down.
 - `admit` and `refill` fail only if the time goes back. They then change nothing, and
   `TimeWentBack` holds the two times.
-- No public method that edits a bucket changes its limits or its mode, turns its time back, adds
-  more than the rate has earned, or takes anything while it's in debt. One that's added later has to
-  prove that too. A function that builds a new bucket, or that isn't a method, wouldn't have to.
+- `change_limits` fails in that way too, whatever the debt. Otherwise it fails exactly when the debt
+  is more than the new maximum packet. It then changes nothing, and the time in `DebtTooDeep` is
+  neither early nor late by a nanosecond, and is none only if no time would do.
+- No public method that edits a bucket changes its mode, turns its time back, or adds more than the
+  rate has earned. None but `change_limits` changes its limits, and none takes anything while it's
+  in debt, apart from the rounding to a different period. One that's added later has to prove that
+  too. A function that builds a new bucket, or that isn't a method, wouldn't have to.
 - `Bucket.borrowing` is the only way to turn borrowing on. It's proved that a bucket that borrows
   holds a permit, however it was built, and the compiler lets no other function that
   token_bucket.stet offers call for one. That nothing else makes a permit is only tested.
@@ -101,7 +192,9 @@ its 128-bit arithmetic.
 
 ## What's only tested
 - That the compiler refuses a project that borrows after forbidding it, whether by itself or through
-  a library (test/readme_ban.sh and test/importers.sh).
+  a library, and that such a project can still change limits (test/readme_ban.sh and
+  test/importers.sh).
 - That no constant, default or other module gets a permit, that permit.stet has no second way to
   make one, and that the package offers no wrapper of `Bucket.borrowing` (test/back_doors.sh).
-- That the period is one second by default, how `TimeWentBack` is worded, and the demo.
+- That the examples above print what they say (test/readme_examples.sh).
+- That the period is one second by default, how the failures are worded, and the demo.

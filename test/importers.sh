@@ -54,6 +54,8 @@ ban='nobody may use acme/token_bucket.Bucket.borrowing'
 prints 'conforms -1000' '' "$borrowing"
 for limit in "$ban" 'nobody may use other opt-outs'; do
   prints 'too_large 500' "$limit" "$strict"
+  prints 'too_early 500' "$limit" "$strict
+  bucket.change_limits(Limits { ..limits, burst: 2000 }, 0)"
   is_refused 'over-limits: .*Bucket.borrowing' "$limit" "$borrowing"
 done
 

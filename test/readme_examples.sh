@@ -1,0 +1,28 @@
+#!/bin/sh
+set -e
+# Builds each example in README.md as an importer would, and checks that it prints the block of text
+# that follows it.
+
+package=$PWD
+work=$(mktemp -d)
+trap 'rm -rf "$work"' EXIT
+mkdir "$work/src"
+cp package.stet "$work"
+cd "$work"
+stet add "$package" acme/token_bucket
+
+# Prints block number $2 of those in the language $1.
+block() {
+  awk -v fence="\`\`\`$1" -v wanted="$2" '
+    /^```/ { is_inside = ($0 == fence && ++seen == wanted); next }
+    is_inside
+  ' "$package/README.md"
+}
+
+examples=$(grep -c '^```stet$' "$package/README.md")
+for number in $(seq "$examples"); do
+  block stet "$number" > src/main.stet
+  stet build --dev -o program
+  ./program > printed
+  block text "$number" | diff - printed
+done
