@@ -31,7 +31,7 @@ pub data Limits {
 }
 
 // A packet that's too early is short of tokens. One that's too large wouldn't conform even if the
-// bucket were full, so waiting won't help it unless the limits change.
+// bucket were full, so waiting won't help it unless the limits or the mode change.
 pub type Verdict = conforms | too_early | too_large
 
 // A call gave a time before the latest one that the bucket had been given.
@@ -54,6 +54,29 @@ DebtTooDeep is Shown {
   }
 }
 
+// Borrowing can't be turned off while anything is owed. The same switch would be accepted from
+// `earliest_ns` on, if nothing else were done first. That's none if the rate is zero, or the time
+// wouldn't fit in an Int.
+pub data StillInDebt { earliest_ns: Int? }
+
+StillInDebt is Shown {
+  fn text(self) -> Text {
+    problem = "the bucket is in debt, so borrowing can't be turned off"
+    time_ns = @earliest_ns else return "{problem}, and waiting won't help"
+    "{problem} until {time_ns} ns"
+  }
+}
+
+// A mode to switch a bucket to: `Mode.strict()`, or `Bucket.borrowing(limits, now_ns).mode()`.
+//
+// There's no `Mode.borrowing()`, so that a ban on `Bucket.borrowing` covers switches too. If it got
+// its own permit it would escape that ban, and if it called `Bucket.borrowing` it would break the
+// build of every project that has the ban.
+pub type Mode { pub readonly may_borrow: Bool, permit: Permit? = none }
+  claim @may_borrow == (@permit is not none)
+
+pub fn Mode.strict() -> Mode { Mode { may_borrow: false } }
+
 // Amounts are counted in parts, and a token is `period_ns` parts. Each nanosecond then adds exactly
 // `rate` parts, so a refill has nothing to round.
 pub type Bucket {
@@ -62,7 +85,7 @@ pub type Bucket {
   pub readonly latest_ns: Int,
   // How many parts the bucket is short of being full, at `latest_ns`.
   shortfall: U128,
-  // Shows that `may_borrow` was set by `Bucket.borrowing`. Only the claim below reads it.
+  // Shows that `may_borrow` goes back to a call of `Bucket.borrowing`. Only claims look inside it.
   permit: Permit? = none,
 }
   claim @may_borrow == (@permit is not none)
@@ -70,7 +93,7 @@ pub type Bucket {
   // The upper bound needs no work for as long as the shortfall is unsigned.
   claim @exact_balance() <= @limits.parts(@limits.burst)
   claim @exact_balance() >= if @may_borrow { -@limits.parts(@limits.max_packet) } else { 0 }
-  claim every pub method { @may_borrow == old @may_borrow }
+  claim every pub method except [switch_mode] { @may_borrow == old @may_borrow }
   claim every pub method except [change_limits] { @limits == old @limits }
 
   // Tokens only come from the passing of time, and no stretch of time pays twice. Each balance is
@@ -169,8 +192,8 @@ pub fn Bucket.admit(edit self, size: Tokens, arrival_ns: Int) -> Verdict fails T
 }
 
 // Returns the first time, from `latest_ns` on, at which a packet would conform if nothing else were
-// taken first and the limits stayed the same. Returns none if there's no such time, because the
-// packet is too large, the rate is zero, or the time wouldn't fit in an Int.
+// taken first and the limits and the mode stayed the same. Returns none if there's no such time,
+// because the packet is too large, the rate is zero, or the time wouldn't fit in an Int.
 //
 // After an idle spell that time is in the past. So a shaper admits the packet at that time or at
 // its arrival, whichever is later.
@@ -221,6 +244,25 @@ pub fn Bucket.change_limits(edit self, limits: Limits, now_ns: Int)
   shortfall = refilled.shortfall_under(limits)
   proof debt_stays_bounded(refilled, limits, limits.parts(limits.burst) - shortfall.value())
   self = Bucket { ..refilled, limits, shortfall }
+}
+
+// Returns the bucket's mode, which can be given to this bucket or another by `switch_mode`.
+pub fn Bucket.mode(self) -> Mode { Mode { may_borrow: @may_borrow, permit: @permit } }
+
+// Refills up to `now_ns`, and follows the given mode from then on. The limits and the exact balance
+// carry over. A switch that fails changes nothing.
+pub fn Bucket.switch_mode(edit self, mode: Mode, now_ns: Int) fails TimeWentBack | StillInDebt {
+  // This refills a copy, since a refusal mustn't even move `latest_ns`.
+  var refilled = copy self
+  refilled.refill(now_ns)
+
+  // A strict bucket's balance is never negative, and a switch mustn't forgive a debt.
+  empty = @limits.to_parts(@limits.burst)
+  if not mode.may_borrow and empty < refilled.shortfall {
+    fail StillInDebt { earliest_ns: @first_ns_within(empty) }
+  }
+
+  self = Bucket { ..refilled, may_borrow: mode.may_borrow, permit: mode.permit }
 }
 
 // Returns the shortfall that stands for this balance under other limits, rounded up to their parts.
