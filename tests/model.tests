@@ -1,6 +1,6 @@
 // Compares the package with a slow bucket that's written from the spec's words. The model keeps
 // whole tokens and a fraction, and lives through every nanosecond.
-import token_bucket { Bucket, DebtTooDeep, Limits }
+import token_bucket { Bucket, DebtTooDeep, Limits, Mode, StillInDebt }
 
 type Model { limits: Limits, may_borrow: Bool, tokens: Int, fraction: Int = 0, now: Int }
 
@@ -39,10 +39,10 @@ fn Model.first_chance(self, size: Int) -> Int? {
 // The fraction only adds to the tokens, so a debt with one is less than a whole `-tokens`.
 fn Model.owes_more_than(self, amount: Int) -> Bool { @tokens < -amount }
 
-fn Model.first_chance_to_change(self, limits: Limits) -> Int? {
+fn Model.first_owing_at_most(self, amount: Int) -> Int? {
   var future = copy self
   for _ in 0..=longest_refill {
-    if not future.owes_more_than(limits.max_packet) { return future.now }
+    if not future.owes_more_than(amount) { return future.now }
     future.tick()
   }
 
@@ -66,7 +66,7 @@ type Small = Int where 0 <= it <= 9
 type SmallLimits { rate: Small, burst: Small, max_packet: Small, period_ns: Small }
   where period_ns >= 1
 
-type Step = wait(Small) | send(Small) | refill | change(SmallLimits)
+type Step = wait(Small) | send(Small) | refill | change(SmallLimits) | switch(Bool)
 
 test "a bucket agrees with the model" (
   rate: Small,
@@ -104,7 +104,7 @@ test "a bucket agrees with the model" (
 
         if model.owes_more_than(wanted.max_packet) {
           before = bucket
-          first = model.first_chance_to_change(wanted)
+          first = model.first_owing_at_most(wanted.max_packet)
           expect bucket.change_limits(wanted, model.now) fails DebtTooDeep { earliest_ns: first }
           expect bucket == before
           continue
@@ -113,9 +113,22 @@ test "a bucket agrees with the model" (
         bucket.change_limits(wanted, model.now)
         model.change(wanted)
       }
+      :switch(lends) => {
+        mode = if lends { Bucket.borrowing(limits, start).mode() } else { Mode.strict() }
+        if not lends and model.owes_more_than(0) {
+          before = bucket
+          first = model.first_owing_at_most(0)
+          expect bucket.switch_mode(mode, model.now) fails StillInDebt { earliest_ns: first }
+          expect bucket == before
+          continue
+        }
+
+        bucket.switch_mode(mode, model.now)
+        model.may_borrow = lends
+      }
     }
 
     expect bucket.limits == model.limits and bucket.latest_ns == model.now
-    expect bucket.balance() == model.tokens
+    expect bucket.may_borrow == model.may_borrow and bucket.balance() == model.tokens
   }
 }
