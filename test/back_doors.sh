@@ -58,6 +58,9 @@ lending='pub fn lending(from: Bucket) -> Bucket'
 plant token_bucket.stet "$lending { Bucket { ..from, may_borrow: true } }"
 is_caught 'this claim is false. Fails in `lending`' stet prove token_bucket.stet lending
 
+plant token_bucket.stet 'pub fn lending() -> Mode { Mode { may_borrow: true } }'
+is_caught 'this claim is false. Fails in `lending`' stet prove token_bucket.stet lending
+
 plant token_bucket.stet "$lending { Bucket { ..from, may_borrow: true, permit: permit.issue() } }"
 is_caught 'error: other-route' stet check token_bucket.stet
 

@@ -19,7 +19,7 @@ build() {
   cp unlimited package.stet
   if [ -n "$1" ]; then printf 'limits src/main.stet\n  %s\n' "$1" >> package.stet; fi
   cat > src/main.stet <<END
-import acme/token_bucket { Bucket, Limits }
+import acme/token_bucket { Bucket, Limits, Mode }
 $imports
 
 fn main() {
@@ -49,14 +49,20 @@ is_refused() {
 
 strict='var bucket = Bucket(limits, 0)'
 borrowing='var bucket = Bucket.borrowing(limits, 0)'
+switched="$strict
+  bucket.switch_mode(Bucket.borrowing(limits, 0).mode(), 0)"
 ban='nobody may use acme/token_bucket.Bucket.borrowing'
 
 prints 'conforms -1000' '' "$borrowing"
+prints 'conforms -1000' '' "$switched"
 for limit in "$ban" 'nobody may use other opt-outs'; do
   prints 'too_large 500' "$limit" "$strict"
   prints 'too_early 500' "$limit" "$strict
   bucket.change_limits(Limits { ..limits, burst: 2000 }, 0)"
+  prints 'too_large 500' "$limit" "$strict
+  bucket.switch_mode(Mode.strict(), 0)"
   is_refused 'over-limits: .*Bucket.borrowing' "$limit" "$borrowing"
+  is_refused 'over-limits: .*Bucket.borrowing' "$limit" "$switched"
 done
 
 # A program can keep another opt-out that it needs, and still ban this one.
@@ -72,6 +78,14 @@ imports=
 is_refused private-field "$ban" "$strict
   bucket.may_borrow = true"
 is_refused private-field "$ban" 'var bucket = Bucket { ..Bucket(limits, 0), may_borrow: true }'
+
+# Nor through a mode's.
+is_refused private-field "$ban" "$strict
+  bucket.switch_mode(Mode { may_borrow: true }, 0)"
+is_refused private-field "$ban" "$strict
+  var mode = Mode.strict()
+  mode.may_borrow = true
+  bucket.switch_mode(mode, 0)"
 
 # Nor can a program get a permit for itself.
 imports='import acme/token_bucket/permit'

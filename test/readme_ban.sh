@@ -1,7 +1,8 @@
 #!/bin/sh
 set -e
 # Checks that the ban in README.md, copied as it's written there, forbids borrowing in every part of
-# a project, whichever copy of the package would lend, and whatever has been granted.
+# a project, whichever copy of the package would lend, and whatever has been granted. That goes for
+# a bucket that's switched to borrowing, as well as one that's made so.
 
 package=$PWD
 work=$(mktemp -d)
@@ -19,7 +20,13 @@ start_project() {
   stet add "$2" "$3" > log 2>&1
 }
 
-# Makes a library that borrows from the package in $1, which it knows as $2.
+# Each of these is the body of a library's function that borrows.
+by_making="Bucket.borrowing($limits, 0).may_borrow"
+by_switching="var bucket = Bucket($limits, 0)
+  bucket.switch_mode(Bucket.borrowing(bucket.limits, 0).mode(), 0) catch _ { return false }
+  bucket.may_borrow"
+
+# Makes a library that borrows from the package in $1, which it knows as $2, by the code in $3.
 make_uplink() {
   start_project uplink "$1" "$2"
   cat > uplink.stet <<END
@@ -27,7 +34,9 @@ pub module
 
 import $2 { Bucket, Limits }
 
-pub fn lends() -> Bool uses Bucket.borrowing { Bucket.borrowing($limits, 0).may_borrow }
+pub fn lends() -> Bool uses Bucket.borrowing {
+  $3
+}
 END
 }
 
@@ -48,13 +57,19 @@ directly() {
 }
 
 through_the_same_copy() {
-  make_uplink "$package" acme/token_bucket
+  make_uplink "$package" acme/token_bucket "$by_making"
   start_project project "$package" acme/token_bucket
   add_uplink acme/token_bucket
 }
 
 through_another_scope() {
-  make_uplink "$package" beta/token_bucket
+  make_uplink "$package" beta/token_bucket "$by_making"
+  start_project project "$package" acme/token_bucket
+  add_uplink beta/token_bucket
+}
+
+through_a_switch() {
+  make_uplink "$package" beta/token_bucket "$by_switching"
   start_project project "$package" acme/token_bucket
   add_uplink beta/token_bucket
 }
@@ -63,7 +78,7 @@ through_another_version() {
   mkdir -p "$work/version"
   cp "$package"/*.stet "$work/version"
   echo '// This is another version.' >> "$work/version/token_bucket.stet"
-  make_uplink "$work/version" acme/token_bucket
+  make_uplink "$work/version" acme/token_bucket "$by_making"
   start_project project "$package" acme/token_bucket
   add_uplink acme/token_bucket_1 --with-its acme/token_bucket
 }
@@ -102,7 +117,8 @@ report() {
   status=1
 }
 
-for route in directly through_the_same_copy through_another_scope through_another_version; do
+for route in directly through_the_same_copy through_another_scope through_a_switch \
+  through_another_version; do
   for place in in_the_main_program in_a_second_program in_a_library; do
     $route
     $place
