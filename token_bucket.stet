@@ -75,7 +75,11 @@ StillInDebt is Shown {
 pub type Mode { pub readonly may_borrow: Bool, permit: Permit? = none }
   claim @may_borrow == (@permit is not none)
 
-pub fn Mode.strict() -> Mode { Mode { may_borrow: false } }
+pub fn Mode.strict() -> Mode {
+  claim not result.may_borrow
+
+  Mode { may_borrow: false }
+}
 
 // Amounts are counted in parts, and a token is `period_ns` parts. Each nanosecond then adds exactly
 // `rate` parts, so a refill has nothing to round.
@@ -247,11 +251,37 @@ pub fn Bucket.change_limits(edit self, limits: Limits, now_ns: Int)
 }
 
 // Returns the bucket's mode, which can be given to this bucket or another by `switch_mode`.
-pub fn Bucket.mode(self) -> Mode { Mode { may_borrow: @may_borrow, permit: @permit } }
+pub fn Bucket.mode(self) -> Mode {
+  claim result.may_borrow == @may_borrow
+
+  Mode { may_borrow: @may_borrow, permit: @permit }
+}
 
 // Refills up to `now_ns`, and follows the given mode from then on. The limits and the exact balance
 // carry over. A switch that fails changes nothing.
 pub fn Bucket.switch_mode(edit self, mode: Mode, now_ns: Int) fails TimeWentBack | StillInDebt {
+  spec before = old self
+
+  claim fails
+    == (now_ns < before.latest_ns or (not mode.may_borrow and before.owes_more_than(0, now_ns)))
+  claim if fails { identical(self, before) }
+  claim if fails TimeWentBack(error) {
+    now_ns < @latest_ns and error.given_ns == now_ns and error.latest_ns == @latest_ns
+  }
+
+  claim if fails StillInDebt(error) {
+    now_ns >= @latest_ns and every time_ns: Int {
+      (time_ns >= @latest_ns and not before.owes_more_than(0, time_ns))
+        == (error.earliest_ns is some(first) and first <= time_ns)
+    }
+  }
+
+  claim if succeeds {
+    @may_borrow == mode.may_borrow
+      and @latest_ns == now_ns
+      and @exact_balance() == before.balance_at(now_ns)
+  }
+
   // This refills a copy, since a refusal mustn't even move `latest_ns`.
   var refilled = copy self
   refilled.refill(now_ns)
