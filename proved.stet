@@ -3,7 +3,7 @@
 
 must be proved
 
-import ./token_bucket { Bucket, DebtTooDeep, Limits, Tokens }
+import ./token_bucket { Bucket, DebtTooDeep, Limits, Mode, StillInDebt, Tokens }
 
 // Refills don't drift: stopping at any times on the way leaves the very same bucket as one refill.
 pub fn split_refill_equals_whole(start: Bucket, stops_ns: [Int], end_ns: Int) -> ProofOnly<Bool> {
@@ -153,9 +153,9 @@ pub fn waiting_is_bounded(start: Bucket, packet: Packet) -> Bool {
   bucket.admit(packet.size, packet.arrival_ns) == :conforms
 }
 
-// The remaining laws are about changes of limits.
+// The remaining laws are about changes of limits and switches of mode.
 
-pub type Call = admit(Packet) | refill(Int) | change_limits(Limits, Int)
+pub type Call = admit(Packet) | refill(Int) | change_limits(Limits, Int) | switch_mode(Mode, Int)
 
 // An exact number of tokens, for adding up what was earned under different periods.
 spec data Fraction { numerator: Int, denominator: Int }
@@ -171,9 +171,10 @@ spec fn Fraction.is_at_least(self, parts: Int, period_ns: Int) -> Bool {
   @denominator > 0 and parts * @denominator <= @numerator * period_ns
 }
 
-// Changing limits never makes a token or forgives a debt. From any state, whatever calls are made,
-// the packets that conform add up to no more than the balance at the start and what each rate earns
-// while it's in force. Borrowing adds the maximum packet that's in force at the end.
+// Changing limits or modes never makes a token or forgives a debt. From any state, whatever calls
+// are made, the packets that conform add up to no more than the balance at the start and what each
+// rate earns while it's in force. If the bucket borrows at the end, that adds the maximum packet
+// that's then in force.
 pub fn traffic_is_bounded_across_changes(start: Bucket, calls: [Call]) -> ProofOnly<Bool> {
   claim result
 
@@ -185,8 +186,6 @@ pub fn traffic_is_bounded_across_changes(start: Bucket, calls: [Call]) -> ProofO
   spec var passed = 0
   var bucket = copy start
   for call in calls {
-    invariant bucket.may_borrow == start.may_borrow
-
     // The allowance covers all that has conformed, and the balance too.
     invariant allowance.is_at_least(
       bucket.limits.parts(passed) + bucket.exact_balance(),
@@ -204,6 +203,7 @@ pub fn traffic_is_bounded_across_changes(start: Bucket, calls: [Call]) -> ProofO
       }
       :refill(now_ns) => bucket.refill(now_ns) catch _ { continue }
       :change_limits(limits, now_ns) => bucket.change_limits(limits, now_ns) catch _ { continue }
+      :switch_mode(mode, now_ns) => bucket.switch_mode(mode, now_ns) catch _ { continue }
     }
 
     spec earned = before.limits.rate * (bucket.latest_ns - before.latest_ns)
@@ -217,7 +217,7 @@ pub fn traffic_is_bounded_across_changes(start: Bucket, calls: [Call]) -> ProofO
     )
   }
 
-  spec credit = if start.may_borrow { bucket.limits.max_packet } else { 0 }
+  spec credit = if bucket.may_borrow { bucket.limits.max_packet } else { 0 }
   proof_only(allowance.is_at_least(passed - credit, 1))
 }
 
@@ -233,7 +233,7 @@ proof fn order_is_transitive(
   claim total.is_at_least(less, less_period_ns)
 }
 
-// The last three laws are stated without the spec functions in token_bucket.stet.
+// The laws from here on are stated without the spec functions in token_bucket.stet.
 
 // Giving the same limits again leaves the very same bucket as a refill.
 pub fn same_limits_are_a_refill(start: Bucket, now_ns: Int) -> ProofOnly<Bool> {
@@ -282,5 +282,59 @@ pub fn refusal_says_when_to_retry(
   }
 
   // The law is only about a change that's refused.
+  true
+}
+
+pub data Switch { mode: Mode, now_ns: Int }
+
+// Switching is free: any run of switches, accepted or not, that ends in the first mode leaves the
+// very same bucket as one refill.
+pub fn switches_leave_no_trace(start: Bucket, switches: [Switch], end_ns: Int) -> ProofOnly<Bool> {
+  require start.latest_ns <= end_ns
+  require every switch in switches { switch.now_ns <= end_ns }
+  claim succeeds and result
+
+  var quiet = copy start, switched = copy start
+  quiet.refill(end_ns)
+  for switch in switches {
+    invariant start.latest_ns <= switched.latest_ns <= end_ns
+    invariant switched.exact_balance() == start.balance_at(switched.latest_ns)
+
+    switched.switch_mode(switch.mode, switch.now_ns) catch _ { continue }
+  }
+
+  switched.switch_mode(start.mode(), end_ns)
+  proof_only(identical(switched, quiet))
+}
+
+// A switch is refused exactly when it would leave a strict bucket with a negative balance, as a
+// caller reads it. Otherwise the caller reads the new mode, and the same balance and limits.
+pub fn switch_follows_the_balance(start: Bucket, mode: Mode, now_ns: Int) -> Bool {
+  require start.latest_ns <= now_ns
+  claim succeeds and result
+
+  var watched = copy start, bucket = copy start
+  watched.refill(now_ns)
+  held = watched.balance()
+  bucket.switch_mode(mode, now_ns) catch StillInDebt(_) { return held < 0 and not mode.may_borrow }
+  (held >= 0 or mode.may_borrow)
+    and bucket.may_borrow == mode.may_borrow
+    and bucket.balance() == held
+    and bucket.limits == start.limits
+}
+
+// A switch that's refused and then tried again is accepted exactly from the time that it was told.
+pub fn refused_switch_says_when_to_retry(start: Bucket, switch: Switch, retry_ns: Int) -> Bool {
+  require start.latest_ns <= switch.now_ns
+  claim succeeds and result
+
+  var bucket = copy start
+  bucket.switch_mode(switch.mode, switch.now_ns) catch StillInDebt(refusal) {
+    is_due = refusal.earliest_ns is some(first) and first <= retry_ns
+    bucket.switch_mode(switch.mode, retry_ns) catch _ { return not is_due }
+    return is_due
+  }
+
+  // The law is only about a switch that's refused.
   true
 }
