@@ -4,6 +4,9 @@
 - Should borrowing be turned off while the bucket owes something? The ticket doesn't say. Keeping
   the debt would break rule 3, and dropping it would break rule 12, so for now the switch is
   refused, and says when to try again. A sender who's allowed to borrow again first can put it off.
+- Does rule 7 cover a library that forbids borrowing, but whose user hands it a borrowing bucket or
+  mode? For now that's the user's choice, so the library can switch buckets to it, as it could
+  already copy such a bucket. A program that forbids borrowing can never get hold of either.
 
 ## Rules that must always hold
 The rate, the burst size, the maximum packet and the mode are those in force at the time.

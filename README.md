@@ -35,15 +35,17 @@ demo/main.stet has a meter and a shaper in both modes. Build it with
 | `Bucket(limits, now_ns)` | Makes a full, strict bucket. A packet conforms only if the bucket holds its whole size. |
 | `Bucket.borrowing(limits, now_ns)` | Makes a full bucket that lends. See below. |
 | `admit(size, arrival_ns)` | Refills, says whether the packet conforms, and takes its size if it does. |
-| `earliest_ns(size)` | Returns the first time from `latest_ns` on at which the packet would conform, or none if it never would under the current limits. |
+| `earliest_ns(size)` | Returns the first time from `latest_ns` on at which the packet would conform, or none if it never would under the current limits and mode. |
 | `refill(now_ns)` | Brings the bucket up to a time, with no packet. |
 | `balance()` | Returns the balance at `latest_ns`, rounded down. The bucket keeps the fraction. |
 | `change_limits(limits, now_ns)` | Refills, and follows new limits from then on. See below. |
+| `switch_mode(mode, now_ns)` | Refills, and turns borrowing on or off from then on. See below. |
+| `mode()` | Returns the mode, as `switch_mode` takes it. The field `may_borrow` says which it is. |
 
 - **Times** are Ints of nanoseconds on any clock that never goes back, such as `FineClock.nanos()`
   or `Clock.monotonic_micros() * 1000`. The field `latest_ns` is the latest that the bucket has been
-  given. `admit`, `refill` and `change_limits` fail with `TimeWentBack` for an earlier one, and
-  change nothing. To judge a straggler as if it had only just arrived, pass
+  given. `admit`, `refill`, `change_limits` and `switch_mode` fail with `TimeWentBack` for an
+  earlier one, and change nothing. To judge a straggler as if it had only just arrived, pass
   `max(arrival_ns, bucket.latest_ns)`. Don't pass a time that a sender chose, since one far in the
   future stops all refills until then.
 - **Rates** are per second, unless you set `period_ns`. For three tokens a minute, write
@@ -104,9 +106,9 @@ next at 5500000000 ns
   the time wouldn't fit in an Int. Only a bucket that borrows can be refused this way.
 
 ## Borrowing
-In a bucket from `Bucket.borrowing`, any packet up to `max_packet` conforms as long as the balance
-isn't negative, even one that's larger than the burst. That may leave a debt of up to one maximum
-packet. Until refills have repaid all of it, nothing conforms, not even an empty packet.
+In a bucket that borrows, any packet up to `max_packet` conforms as long as the balance isn't
+negative, even one that's larger than the burst. That may leave a debt of up to one maximum packet.
+Until refills have repaid all of it, nothing conforms, not even an empty packet.
 
 So a lower maximum packet may have to wait:
 
@@ -134,6 +136,60 @@ try again at 400000000 ns
 changed, with -600 left
 ```
 
+## Turning borrowing on or off
+`switch_mode` gives a bucket another mode, and keeps its limits and its exact balance. Pass
+`Mode.strict()` to turn borrowing off. To turn it on, pass the `mode()` of any bucket that borrows.
+The first of those has to come from `Bucket.borrowing`, so forbidding that forbids the switch too.
+
+```stet
+import acme/token_bucket { Bucket, Limits, Mode, StillInDebt }
+
+fn main() {
+  limits = Limits { rate: 1000, burst: 2000, max_packet: 1500 }
+  var bucket = Bucket(limits, 0)
+  Console.print("{bucket.admit(1500, 0)}, with {bucket.balance()} left")
+
+  // A mode holds no limits or tokens, so this one will do for any bucket.
+  borrowing = Bucket.borrowing(limits, 0).mode()
+  bucket.switch_mode(borrowing, 100_000_000)
+
+  // An earliest time from before the switch is out of date, so ask again.
+  if bucket.earliest_ns(1500) is some(time_ns) {
+    Console.print("{bucket.admit(1500, time_ns)} at {time_ns} ns, with {bucket.balance()} left")
+  }
+
+  for now_ns in [500_000_000, 1_000_000_000] {
+    bucket.switch_mode(Mode.strict(), now_ns) catch StillInDebt(e) {
+      if e.earliest_ns is some(retry_ns) { Console.print("try again at {retry_ns} ns") }
+      continue
+    }
+
+    Console.print("may borrow: {bucket.may_borrow}, with {bucket.balance()} left")
+  }
+}
+```
+That prints:
+```text
+conforms, with 500 left
+conforms at 100000000 ns, with -900 left
+try again at 1000000000 ns
+may borrow: false, with 0 left
+```
+
+- **Call it when the time comes.** The bucket earns up to `now_ns`, which becomes `latest_ns`.
+  Asking for the mode that it already has is just a refill.
+- **A shaper must ask again** for `earliest_ns` after a switch, even for a packet that had none. One
+  that's larger than the burst may become too large, or stop being too large.
+- **Borrowing can't be turned off during a debt,** since a strict balance is never negative. The
+  switch fails with `StillInDebt`, and leaves the bucket as it was, still borrowing. Its
+  `earliest_ns` is the first time at which the switch would be accepted, if nothing else were done
+  first. That's none if the rate is zero, or the time wouldn't fit in an Int.
+- **After a refusal, try again before you admit each packet.** Otherwise a busy sender borrows again
+  as soon as the debt is repaid, and can put the switch off forever.
+- **To move to a plan with another mode and other limits, switch first.** If that's accepted, the
+  change of limits at the same time will be too, so the move is never left half done.
+
+## Forbidding borrowing
 To forbid borrowing in all of your project, and in the libraries that it uses, add this block to
 your package.stet.
 
@@ -147,9 +203,13 @@ The line `nobody may use acme/token_bucket.Bucket.borrowing` bans borrowing alon
 package with that name. It doesn't stop a library that has added this one under another scope, if
 you've granted that library borrowing.
 
+Under either ban you can still switch a bucket to strict. A ban is on where borrowing starts, so a
+library that its user hands a borrowing bucket or mode can switch other buckets to it.
+
 ## What's proved
 These hold for all limits, sizes and times. They rest on the claims of Stet's std, such as those of
-its 128-bit arithmetic. The rate, the burst and the maximum packet are those in force at the time.
+its 128-bit arithmetic. The rate, the burst, the maximum packet and the mode are those in force at
+the time.
 - A refill adds exactly the rate times the time that has passed, up to the burst. Splitting an
   interval at any times leaves the very same bucket as refilling it whole, and so does offering it
   packets that are refused.
@@ -160,20 +220,22 @@ its 128-bit arithmetic. The rate, the burst and the maximum packet are those in 
   would refuse it.
 - Waiting is bounded. Whatever has been sent or borrowed, any packet that isn't too large conforms
   once the rate has had time to earn one maximum packet, counting from `latest_ns`. That's if no
-  other packet is taken first and the limits stay the same, so small packets can keep a large one
-  out of a strict bucket.
-- While the limits stay the same, the packets that conform in any stretch of time add up to no more
-  than one burst plus what the rate earns in that time, plus one maximum packet if the bucket
-  borrows.
-- However often the limits change, those packets add up to no more than the exact balance at the
-  start of the stretch, plus what each rate earned while in force, plus, if the bucket borrows, the
-  maximum packet in force at its end.
+  other packet is taken first and the limits and the mode stay the same, so small packets can keep a
+  large one out of a strict bucket.
+- While the limits and the mode stay the same, the packets that conform in any stretch of time add
+  up to no more than one burst plus what the rate earns in that time, plus one maximum packet if the
+  bucket borrows.
+- However often the limits or the mode change, those packets add up to no more than the exact
+  balance at the start of the stretch, plus what each rate earned while in force, plus, if the
+  bucket borrows at its end, the maximum packet in force then.
 - A change of limits carries over the exact balance, less only the cut to the new burst and the
   rounding to a different period. Giving the same limits again leaves the very same bucket as a
   refill.
-- While the limits stay the same, a shaper is never refused a packet that has an earliest time. If
-  its packets are all waiting and the bucket has room to spare, as described above, it's done within
-  a nanosecond of when the rate has paid for them all.
+- A switch sets the mode that it's given, and keeps the limits and the exact balance. Any run of
+  switches that ends in the first mode leaves the very same bucket as a refill.
+- While the limits and the mode stay the same, a shaper is never refused a packet that has an
+  earliest time. If its packets are all waiting and the bucket has room to spare, as described
+  above, it's done within a nanosecond of when the rate has paid for them all.
 - `earliest_ns` is neither early nor late by a nanosecond, and `balance` is the exact balance rounded
   down.
 - `admit` and `refill` fail only if the time goes back. They then change nothing, and
@@ -181,19 +243,24 @@ its 128-bit arithmetic. The rate, the burst and the maximum packet are those in 
 - `change_limits` fails in that way too, whatever the debt. Otherwise it fails exactly when the debt
   is more than the new maximum packet. It then changes nothing, and the time in `DebtTooDeep` is
   neither early nor late by a nanosecond, and is none only if no time would do.
-- No public method that edits a bucket changes its mode, turns its time back, or adds more than the
-  rate has earned. None but `change_limits` changes its limits, and none takes anything while it's
-  in debt, apart from the rounding to a different period. One that's added later has to prove that
-  too. A function that builds a new bucket, or that isn't a method, wouldn't have to.
-- `Bucket.borrowing` is the only way to turn borrowing on. It's proved that a bucket that borrows
-  holds a permit, however it was built, and the compiler lets no other function that
-  token_bucket.stet offers call for one. That nothing else makes a permit is only tested.
+- `switch_mode` also fails if the time goes back, whatever the debt. Otherwise it fails exactly when
+  it would turn borrowing off during a debt. It then changes nothing, and the time in `StillInDebt`
+  is as exact as that in `DebtTooDeep`. Once a switch to the other mode is accepted, so is any
+  change of limits that comes next at the same time.
+- No public method that edits a bucket turns its time back, or adds more than the rate has earned.
+  None but `change_limits` changes its limits, none but `switch_mode` changes its mode, and none
+  takes anything while it's in debt, apart from the rounding to a different period. One that's added
+  later has to prove that too. A function that builds a new bucket, or that isn't a method, wouldn't
+  have to.
+- All borrowing goes back to a call of `Bucket.borrowing`. It's proved that a bucket or a mode that
+  borrows holds a permit, however it was built, and the compiler lets no other function that
+  token_bucket.stet offers call for a new one. That nothing else makes a permit is only tested.
 - No call panics, overflows or runs forever.
 
 ## What's only tested
-- That the compiler refuses a project that borrows after forbidding it, whether by itself or through
-  a library, and that such a project can still change limits (test/readme_ban.sh and
-  test/importers.sh).
+- That the compiler refuses a project that makes or switches a bucket to borrow after forbidding it,
+  whether by itself or through a library, and that such a project can still change limits and switch
+  to strict (test/readme_ban.sh and test/importers.sh).
 - That no constant, default or other module gets a permit, that permit.stet has no second way to
   make one, and that the package offers no wrapper of `Bucket.borrowing` (test/back_doors.sh).
 - That the examples above print what they say (test/readme_examples.sh).

@@ -338,3 +338,17 @@ pub fn refused_switch_says_when_to_retry(start: Bucket, switch: Switch, retry_ns
   // The law is only about a switch that's refused.
   true
 }
+
+// A move to a plan with another mode is never left half done: once the switch is accepted, so is
+// any change of limits at the same time.
+pub fn change_can_follow_a_switch(start: Bucket, switch: Switch, limits: Limits) -> Bool {
+  require switch.mode.may_borrow != start.may_borrow
+  claim succeeds and result
+
+  var bucket = copy start
+
+  // The law is only about a switch that's accepted.
+  bucket.switch_mode(switch.mode, switch.now_ns) catch _ { return true }
+  bucket.change_limits(limits, switch.now_ns)
+  bucket.limits == limits and bucket.may_borrow == switch.mode.may_borrow
+}

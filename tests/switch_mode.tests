@@ -112,6 +112,18 @@ test "a packet that comes first at the time to try again puts the switch off" {
   }
 }
 
+test "a caller who tries again before each packet gets the switch, and lends no more" {
+  var bucket = in_debt(), sent = 0
+  for tenth in 0..=15 {
+    now_ns = tenth * 100 * millisecond
+    bucket.switch_mode(Mode.strict(), now_ns) catch StillInDebt(_) {}
+    expect bucket.may_borrow == (now_ns < second)
+    if bucket.admit(500, now_ns) == :conforms { sent += 500 }
+  }
+
+  expect sent == 500 and bucket.balance() == 0
+}
+
 test "asking for borrowing during a debt is just a refill" {
   now_ns = each(0, 1, second - 1, 10 * second)
   var switched = in_debt(), refilled = in_debt()
