@@ -32,7 +32,7 @@ demo/main.stet has a meter and a shaper in both modes. Build it with
 
 | Call | What it does |
 |-|-|
-| `Bucket(limits, now_ns)` | Makes a full, strict bucket. A packet conforms only if the bucket holds its whole size. |
+| `Bucket(limits, now_ns)` | Makes a full, strict bucket. A packet up to `max_packet` conforms once the bucket holds its whole size. |
 | `Bucket.borrowing(limits, now_ns)` | Makes a full bucket that lends. See below. |
 | `admit(size, arrival_ns)` | Refills, says whether the packet conforms, and takes its size if it does. |
 | `earliest_ns(size)` | Returns the first time from `latest_ns` on at which the packet would conform, or none if it never would under the current limits and mode. |
@@ -51,7 +51,8 @@ demo/main.stet has a meter and a shaper in both modes. Build it with
 - **Rates** are per second, unless you set `period_ns`. For three tokens a minute, write
   `Limits { rate: 3, period_ns: 60_000_000_000, burst: 3, max_packet: 1 }`.
 - **Sizes and limits** are `Tokens`, which is any Int from 0 up. Passing a negative number panics in
-  your code, so check one from outside with `Tokens.of(n)`.
+  your code, so check one from outside with `Tokens.of(n)`. The exception is `period_ns`, which has
+  to be at least 1, so check that with `Period.of(n)`.
 - **A shaper** admits and sends each packet at its `earliest_ns` or its arrival, whichever is later.
   After an idle spell `earliest_ns` is in the past, and admitting packets at that time would let all
   that the spell earned through at once, far beyond the burst.
@@ -197,7 +198,11 @@ your package.stet.
       nobody may use other opt-outs
 
 That bans other packages' opt-outs too. To keep one that you need, add a line that names it, such as
-`only src/main may use system.any_path`.
+`only src/main may use system.any_path`. The ban doesn't cover your tests.
+
+A program can have only one `limits` block, so if you have any already, put the `nobody` line in
+those. A block with a path, such as `limits src/main.stet`, covers only what's at that path. So each
+of your other programs and web pages then needs the line in a block of its own.
 
 The line `nobody may use acme/token_bucket.Bucket.borrowing` bans borrowing alone, but only from the
 package with that name. It doesn't stop a library that has added this one under another scope, if
@@ -210,52 +215,64 @@ library that its user hands a borrowing bucket or mode can switch other buckets 
 These hold for all limits, sizes and times. They rest on the claims of Stet's std, such as those of
 its 128-bit arithmetic. The rate, the burst, the maximum packet and the mode are those in force at
 the time.
+
+**The balance**
 - A refill adds exactly the rate times the time that has passed, up to the burst. Splitting an
   interval at any times leaves the very same bucket as refilling it whole, and so does offering it
   packets that are refused.
 - The balance never exceeds the burst. It never falls below zero in a strict bucket, or below minus
   one maximum packet in a borrowing one.
-- A packet conforms exactly when the rules above say so, and never while the balance is negative.
-  It then costs exactly its size, and otherwise nothing. It's `:too_large` exactly when a full bucket
-  would refuse it.
-- Waiting is bounded. Whatever has been sent or borrowed, any packet that isn't too large conforms
-  once the rate has had time to earn one maximum packet, counting from `latest_ns`. That's if no
-  other packet is taken first and the limits and the mode stay the same, so small packets can keep a
-  large one out of a strict bucket.
-- While the limits and the mode stay the same, the packets that conform in any stretch of time add
-  up to no more than one burst plus what the rate earns in that time, plus one maximum packet if the
-  bucket borrows.
-- However often the limits or the mode change, those packets add up to no more than the exact
-  balance at the start of the stretch, plus what each rate earned while in force, plus, if the
-  bucket borrows at its end, the maximum packet in force then.
-- A change of limits carries over the exact balance, less only the cut to the new burst and the
-  rounding to a different period. Giving the same limits again leaves the very same bucket as a
+- `balance` returns the exact balance, rounded down.
+
+**Packets**
+- A packet conforms exactly when it's no larger than the maximum packet, and the balance is at least
+  its size, or at least zero if the bucket borrows. It then costs exactly its size, and otherwise
+  nothing. It's `:too_large` exactly when a full bucket would refuse it.
+- `earliest_ns` is neither early nor late by a nanosecond.
+- Whatever has been sent or borrowed, any packet that isn't too large conforms once the rate has had
+  time to earn one maximum packet, counting from `latest_ns`. That's if no other packet is taken
+  first and the limits and the mode stay the same, so small packets can keep a large one out of a
+  strict bucket.
+
+**Traffic, while the limits and the mode stay the same**
+- The packets that conform in any stretch of time add up to no more than one burst plus what the
+  rate earns in that time, plus one maximum packet if the bucket borrows.
+- A shaper that waits for a packet's earliest time is never refused it. If its packets are all
+  waiting and the bucket has room to spare, as described above, it's done within a nanosecond of
+  when the rate has paid for them all.
+
+**Changes of limits, and switches of mode**
+- A change carries over the exact balance, less only the cut to the new burst and the rounding to a
+  different period. Giving the same limits again leaves the very same bucket as a refill.
+- A switch sets the mode that it's given, and keeps the limits and the exact balance. Switching any
+  number of times, and then back to the mode that you began with, leaves the very same bucket as a
   refill.
-- A switch sets the mode that it's given, and keeps the limits and the exact balance. Any run of
-  switches that ends in the first mode leaves the very same bucket as a refill.
-- While the limits and the mode stay the same, a shaper is never refused a packet that has an
-  earliest time. If its packets are all waiting and the bucket has room to spare, as described
-  above, it's done within a nanosecond of when the rate has paid for them all.
-- `earliest_ns` is neither early nor late by a nanosecond, and `balance` is the exact balance rounded
-  down.
-- `admit` and `refill` fail only if the time goes back. They then change nothing, and
-  `TimeWentBack` holds the two times.
-- `change_limits` fails in that way too, whatever the debt. Otherwise it fails exactly when the debt
-  is more than the new maximum packet. It then changes nothing, and the time in `DebtTooDeep` is
-  neither early nor late by a nanosecond, and is none only if no time would do.
-- `switch_mode` also fails if the time goes back, whatever the debt. Otherwise it fails exactly when
-  it would turn borrowing off during a debt. It then changes nothing, and the time in `StillInDebt`
-  is as exact as that in `DebtTooDeep`. Once a switch to the other mode is accepted, so is any
-  change of limits that comes next at the same time.
-- No public method that edits a bucket turns its time back, or adds more than the rate has earned.
-  None but `change_limits` changes its limits, none but `switch_mode` changes its mode, and none
-  takes anything while it's in debt, apart from the rounding to a different period. One that's added
-  later has to prove that too. A function that builds a new bucket, or that isn't a method, wouldn't
-  have to.
-- All borrowing goes back to a call of `Bucket.borrowing`. It's proved that a bucket or a mode that
-  borrows holds a permit, however it was built, and the compiler lets no other function that
-  token_bucket.stet offers call for a new one. That nothing else makes a permit is only tested.
-- No call panics, overflows or runs forever.
+- Once a switch to the other mode is accepted, so is any change that comes next at the same time.
+- However often you change or switch, the packets that conform in any stretch of time add up to no
+  more than the exact balance at its start, plus what each rate earned while in force. If the bucket
+  borrows at the end of the stretch, add the maximum packet in force then.
+
+**Failures**
+- `admit`, `refill`, `change_limits` and `switch_mode` fail with `TimeWentBack` exactly when the time
+  goes back, whatever the debt. It holds the two times.
+- Otherwise a change fails exactly when the debt is more than the new maximum packet, and a switch
+  fails exactly when it would turn borrowing off during a debt. The time to try again is neither
+  early nor late by a nanosecond, and is none only if no time would do.
+- A call that fails changes nothing.
+- No call panics, overflows or runs forever. A negative size or limit, or a period of 0, panics in
+  your own code before the call.
+
+**Every public method of `Bucket`**
+- None turns the bucket's time back, or adds more than the rate has earned. None takes anything
+  while it's in debt, apart from the rounding to a different period.
+- Only `change_limits` changes its limits, and only `switch_mode` changes its mode.
+- A method that's added later has to prove these too, but only for the bucket that it's called on.
+  They wouldn't cover a bucket that's passed as an argument, or one that's built and returned.
+
+All borrowing goes back to a call of `Bucket.borrowing`, but only part of that is proved. A bucket or
+a mode that borrows always holds a private value, called a permit, and no other function that
+token_bucket.stet offers can call for a new one. That nothing else makes a permit, and that a ban
+works, is only tested.
 
 ## What's only tested
 - That the compiler refuses a project that makes or switches a bucket to borrow after forbidding it,
