@@ -1,12 +1,7 @@
 # Notes
 
 ## Open questions about the spec
-- Should borrowing be turned off while the bucket owes something? The ticket doesn't say. Keeping
-  the debt would break rule 3, and dropping it would break rule 12, so for now the switch is
-  refused, and says when to try again. A sender who's allowed to borrow again first can put it off.
-- Does rule 7 cover a library that forbids borrowing, but whose user hands it a borrowing bucket or
-  mode? For now that's the user's choice, so the library can switch buckets to it, as it could
-  already copy such a bucket. A program that forbids borrowing can never get hold of either.
+None.
 
 ## Rules that must always hold
 The rate, the burst size, the maximum packet and the mode are those in force at the time.
@@ -14,13 +9,14 @@ The rate, the burst size, the maximum packet and the mode are those in force at 
 1. I get exactly the rate that I set, however often or seldom I ask: no split of an interval gains
    or loses any part of a token.
 2. However long the link is idle, the balance never exceeds the burst size.
-3. Unless I chose borrowing, a packet conforms exactly when the bucket holds its full size, and the
-   balance is never negative.
+3. Unless I chose borrowing, a packet conforms exactly when it's no larger than the maximum packet
+   and the bucket holds its full size, and the balance is never negative.
 4. If I chose borrowing, I never owe more than one maximum packet.
 5. While I owe anything, nothing conforms. Once the balance is back to zero, packets conform again.
 6. A packet that conforms costs exactly its size, and one that doesn't costs nothing.
 7. If I forbid borrowing as the README says, no part of my project that turns it on builds, even
-   through a library.
+   through a library. The ban doesn't cover my tests. It's on where borrowing starts, so a library
+   that forbids it, but is handed a borrowing bucket or mode, may use that.
 8. Changing limits never makes a token or forgives a debt. However often I change them or switch
    modes, what conforms in any stretch of time is at most the balance at its start, plus what each
    rate earned while in force, plus, if I borrow at its end, the maximum packet in force then.
@@ -52,6 +48,6 @@ The rate, the burst size, the maximum packet and the mode are those in force at 
   token. The refusal gives the first nanosecond at which it would be accepted, or none if the
   current rate is zero or that would be later than the largest Int.
 - A switch to the mode that the bucket already has is just a refill, even during a debt.
-- Turning borrowing off is refused if anything is owed at its time, even part of a token. The
-  refusal gives a time, or none, as that of a change does.
+- Borrowing can't be turned off during a debt, even of part of a token. The refusal gives a time, or
+  none, as that of a change does.
 - `earliest_ns` also returns none if the time would be later than the largest Int.
