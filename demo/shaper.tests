@@ -70,3 +70,61 @@ test "a packet that's waiting follows a change of limits, whether that speeds it
     expect times_ms(Link.departures) == [0, leaves_ms]
   }
 }
+
+type Small = Int where 0 <= it <= 20
+type Millis = Int where 0 <= it <= 300
+
+// The sender is idle for a while, and then has a packet.
+data Packet { idle_ms: Millis, size: Small }
+
+test "whatever the stalls, every packet leaves, and no stretch of time has more than its limit" (
+  burst: Small,
+  packets: List<Packet>,
+  blocks: List<(Millis, Millis)>,
+) {
+  may_borrow = each(false, true)
+  limits = Limits { rate: each(70, 1000), burst, max_packet: 15 }
+  stalls = blocks.map(((from_ms, length_ms)) => Stall { from_ms, until_ms: from_ms + length_ms })
+  now_ns = FineClock.nanos()
+  bucket = if may_borrow { Bucket.borrowing(limits, now_ns) } else { Bucket(limits, now_ns) }
+  with Link = open_link(stalls), Throttle = bucket {
+    var sizes = List<Int>()
+    for packet in packets {
+      _ = tasks.sleep(packet.idle_ms * 1ms)
+      fits = packet.size <= limits.max_packet and (may_borrow or packet.size <= burst)
+      expect send(packet.size, FineClock.nanos()) == fits
+      if fits { sizes.push(packet.size) }
+    }
+
+    departures = Link.departures
+    expect departures.map(departure => Int(departure.size)) == sizes
+    credit = if may_borrow { limits.max_packet } else { 0 }
+    for at, first in departures {
+      var sent = 0
+      for last in departures[at..] {
+        sent += last.size
+        expect (sent - burst - credit) * 1000 <= limits.rate * (last.time_ms - first.time_ms)
+      }
+    }
+  }
+}
+
+test "senders that share a link keep to its limits, while it stalls and the limits change" {
+  faster = Limits { ..link, rate: 3000 }
+  stalls = [Stall { from_ms: 500, until_ms: 20_000 }]
+  with Link = open_link(stalls), Throttle = Bucket(link, FineClock.nanos()) {
+    simulate(only: [], () => {
+      _ = tasks.all(
+        () => tasks.each_index(3, _ => {
+          for _ in 0..2 { expect send(1500, Link.opened_ns) }
+        }),
+        () => {
+          _ = tasks.sleep(21s)
+          change_limits(faster)
+        },
+      )
+    })
+
+    expect times_ms(Link.departures) == [0, 20_000, 21_000, 21_500, 22_000, 22_500]
+  }
+}
