@@ -26,6 +26,7 @@ The rate, the burst size, the maximum packet and the mode are those in force at 
 11. Nothing but `change_limits` changes a bucket's limits, and nothing but `switch_mode` changes its
     mode.
 12. A switch never gains or loses me any part of a token, however often I switch.
+13. If I shape as the README says, no stall between packets lets out more than the limits allow.
 
 ## Other rules
 - A new bucket starts full.

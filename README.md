@@ -53,13 +53,99 @@ demo/main.stet has a meter and a shaper in both modes. Build it with
 - **Sizes and limits** are `Tokens`, which is any Int from 0 up. Passing a negative number panics in
   your code, so check one from outside with `Tokens.of(n)`. The exception is `period_ns`, which has
   to be at least 1, so check that with `Period.of(n)`.
-- **A shaper** admits and sends each packet at its `earliest_ns` or its arrival, whichever is later.
-  After an idle spell `earliest_ns` is in the past, and admitting packets at that time would let all
-  that the spell earned through at once, far beyond the burst.
 - **To get the whole rate, leave room to spare.** A wait is rounded up to a nanosecond, and what
   doesn't fit in the bucket by then is lost. So make the burst at least what one nanosecond earns,
   plus your largest packet if the bucket is strict.
 - **A Bucket is a plain value,** and a copy has its own tokens. Pass it with `edit` to spend from it.
+
+## Shaping
+A shaper holds each packet until it conforms. Wait until the link can take the packet, read the
+clock, and admit it at that time. If it conforms, send it at once. If it's too early, sleep until
+its `earliest_ns`, and start again.
+
+```stet
+import tasks
+import acme/token_bucket { Bucket, Limits, Tokens }
+
+// Whatever the packets leave on. `write` never blocks, so a stall is spent in `wait_for_room`.
+pub port Link {
+  wait_for_room() within forever -> ready
+  write(size: Tokens)
+}
+
+// Tasks share the bucket, so one can change its limits while another waits.
+pub shared port Throttle = Bucket { admit, earliest_ns, change_limits }
+
+const limits_changed = tasks.Notify.new()
+
+// Holds a packet until it conforms, and sends it. Returns false if it's too large.
+pub fn send(size: Tokens) -> Bool {
+  loop {
+    :ready = Link.wait_for_room() else fail NoAnswer {}
+
+    // Nothing may wait between reading the clock and writing the packet.
+    now_ns = FineClock.nanos()
+    match Throttle.admit(size, now_ns) {
+      :conforms => break
+      :too_large => return false
+      :too_early => {}
+    }
+
+    // During a pause there's no earliest time, so only a change ends the sleep.
+    wait = Throttle.earliest_ns(size).map(due_ns => (due_ns - now_ns).ceil_div(1000) * 1us)
+    _ = tasks.cancel_on_wake(limits_changed, () => Timer.sleep(wait else forever))
+  }
+
+  Link.write(size)
+  true
+}
+
+pub fn change_limits(limits: Limits) {
+  Throttle.change_limits(limits, FineClock.nanos())
+  limits_changed.wake_all()
+}
+
+type Screen {}
+
+Screen is Link {
+  fn wait_for_room(self) -> Link.wait_for_room { :ready }
+
+  fn write(self, size: Tokens) { Console.print("sent {size}") }
+}
+
+fn main() {
+  paused = Limits { rate: 0, burst: 2000, max_packet: 1500 }
+  with Link = Screen {}, Throttle = Bucket(paused, FineClock.nanos()) {
+    _ = tasks.all(
+      () => {
+        for size in [1500, 9000, 1000] {
+          if not send(size) { Console.print("dropped {size}") }
+        }
+      },
+      () => {
+        _ = tasks.sleep(50ms)
+        change_limits(Limits { ..paused, rate: 100_000 })
+        Console.print("resumed")
+      },
+    )
+  }
+}
+```
+That prints:
+```text
+sent 1500
+dropped 9000
+resumed
+sent 1000
+```
+
+- **Admit only at the current time.** After a stall or an idle spell, a packet's arrival and its
+  `earliest_ns` are both in the past, and admitting at either lets a backlog out at once, far beyond
+  the burst. Admitting at a time that's still to come makes a change fail until then.
+- **Wait for the link before you admit, and not after.** A packet that's admitted and then blocked
+  leaves together with the burst that's earned meanwhile.
+- **Wake the shaper after a change of limits or a switch of mode,** as its packet may now conform
+  sooner, later or not at all.
 
 ## Changing limits
 `change_limits` gives a bucket a new rate, period, burst and maximum packet, and keeps its balance
@@ -280,5 +366,9 @@ works, is only tested.
   to strict (test/readme_ban.sh and test/importers.sh).
 - That no constant, default or other module gets a permit, that permit.stet has no second way to
   make one, and that the package offers no wrapper of `Bucket.borrowing` (test/back_doors.sh).
-- That the examples above print what they say (test/readme_examples.sh).
+- That the shaper above admits each packet at the time when it leaves, so that the bounds on traffic
+  hold for the link whatever the stalls, and that limits can change while it waits
+  (demo/shaper.tests).
+- That the examples above print what they say, and that those in demo/ are the same code
+  (test/readme_examples.sh).
 - That the period is one second by default, how the failures are worded, and the demo.

@@ -73,9 +73,9 @@ pub fn traffic_is_bounded(start: Bucket, packets: [Packet]) -> ProofOnly<Bool> {
   proof_only((passed - limits.burst - credit) * limits.period_ns <= limits.rate * elapsed_ns)
 }
 
-// The link is never left idle. A shaper that sends each packet at its `earliest_ns` is never
-// refused, and however many it sends, it's done within a nanosecond of when the rate has paid for
-// them all.
+// The link is never left idle. A shaper that never stalls, and wakes exactly at each packet's
+// `earliest_ns`, is never refused. However many it sends, it's done within a nanosecond of when the
+// rate has paid for them all.
 pub fn shaper_gets_the_whole_rate(start: Bucket, sizes: [Tokens]) -> ProofOnly<Bool> {
   // A wait is rounded up to a nanosecond, and what that earns is only kept if the bucket has room.
   require every size in sizes {
@@ -105,14 +105,14 @@ pub fn shaper_gets_the_whole_rate(start: Bucket, sizes: [Tokens]) -> ProofOnly<B
   proof_only(elapsed_ns == 0 or limits.rate * (elapsed_ns - 1) < to_earn)
 }
 
-// A shaper that holds a packet until both its arrival and its `earliest_ns` is never refused,
+// A shaper that offers a packet at its `earliest_ns`, or at any later time, is never refused,
 // whether or not the bucket has room to spare.
-pub fn shaper_is_never_refused(start: Bucket, packet: Packet) -> Bool {
+pub fn shaper_is_never_refused(start: Bucket, size: Tokens, now_ns: Int) -> Bool {
   claim succeeds and result
 
   var bucket = copy start
-  ready_ns = bucket.earliest_ns(packet.size) else return true
-  bucket.admit(packet.size, max(ready_ns, packet.arrival_ns)) == :conforms
+  ready_ns = bucket.earliest_ns(size) else return true
+  now_ns < ready_ns or bucket.admit(size, now_ns) == :conforms
 }
 
 // The next two laws use none of the spec functions in token_bucket.stet, so they'd catch a slip

@@ -199,8 +199,8 @@ pub fn Bucket.admit(edit self, size: Tokens, arrival_ns: Int) -> Verdict fails T
 // taken first and the limits and the mode stayed the same. Returns none if there's no such time,
 // because the packet is too large, the rate is zero, or the time wouldn't fit in an Int.
 //
-// After an idle spell that time is in the past. So a shaper admits the packet at that time or at
-// its arrival, whichever is later.
+// That's only a time to wake at, and after an idle spell or a stall it's in the past. A shaper
+// admits the packet at the current time, once the link can take it.
 pub fn Bucket.earliest_ns(self, size: Tokens) -> Int? {
   claim if result is some(first) { first >= @latest_ns }
   claim every time_ns: Int {

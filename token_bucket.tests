@@ -177,12 +177,12 @@ test "with no room to spare, packets are evenly spaced, and each gap is rounded 
 
 test "after an idle hour the earliest time is in the past, but a shaper sends just one burst" {
   arrival_ns = 3600 * second
-  var bucket = Bucket(link, 0)
+  var bucket = Bucket(link, 0), now_ns = arrival_ns
   expect bucket.earliest_ns(1000) == 0
   for delay in [0, 0, 0, second, 2 * second] {
-    send_ns = max(bucket.earliest_ns(1000) else panic("the rate isn't zero"), arrival_ns)
-    expect send_ns == arrival_ns + delay
-    expect bucket.admit(1000, send_ns) == :conforms
+    now_ns = max(now_ns, bucket.earliest_ns(1000) else panic("the rate isn't zero"))
+    expect now_ns == arrival_ns + delay
+    expect bucket.admit(1000, now_ns) == :conforms
   }
 }
 

@@ -29,17 +29,20 @@ fn meter(start: Bucket) {
   }
 }
 
+// Each packet is admitted at the current time, on a clock that jumps over the waits. shaper.stet
+// does the same on a real clock.
 fn shape(start: Bucket) {
-  var bucket = copy start
+  var bucket = copy start, now_ns = start.latest_ns
   for packet in packets {
-    ready_ns = bucket.earliest_ns(packet.size) else {
-      Console.print("  {describe(packet)}: dropped")
-      continue
+    now_ns = max(now_ns, packet.arrival_ns)
+    var verdict = bucket.admit(packet.size, now_ns)
+    if verdict == :too_early {
+      now_ns = bucket.earliest_ns(packet.size) else panic("the rate isn't zero")
+      verdict = bucket.admit(packet.size, now_ns)
     }
 
-    send_ns = max(ready_ns, packet.arrival_ns)
-    if bucket.admit(packet.size, send_ns) != :conforms { panic("it conforms from ready_ns on") }
-    Console.print("  {describe(packet)}: sent at {in_ms(send_ns)}")
+    outcome = if verdict == :conforms { "sent at {in_ms(now_ns)}" } else { "dropped" }
+    Console.print("  {describe(packet)}: {outcome}")
   }
 }
 

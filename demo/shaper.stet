@@ -1,3 +1,4 @@
+import tasks
 import token_bucket { Bucket, Limits, Tokens }
 
 // Whatever the packets leave on. `write` never blocks, so a stall is spent in `wait_for_room`.
@@ -6,16 +7,60 @@ pub port Link {
   write(size: Tokens)
 }
 
+// Tasks share the bucket, so one can change its limits while another waits.
 pub shared port Throttle = Bucket { admit, earliest_ns, change_limits }
 
+const limits_changed = tasks.Notify.new()
+
 // Holds a packet until it conforms, and sends it. Returns false if it's too large.
-pub fn send(size: Tokens, arrival_ns: Int) -> Bool {
-  send_ns = max(Throttle.earliest_ns(size) else return false, arrival_ns)
-  _ = Throttle.admit(size, send_ns)
-  _ = Timer.sleep(max(send_ns - FineClock.nanos(), 0).ceil_div(1000) * 1us)
-  :ready = Link.wait_for_room() else fail NoAnswer {}
+pub fn send(size: Tokens) -> Bool {
+  loop {
+    :ready = Link.wait_for_room() else fail NoAnswer {}
+
+    // Nothing may wait between reading the clock and writing the packet.
+    now_ns = FineClock.nanos()
+    match Throttle.admit(size, now_ns) {
+      :conforms => break
+      :too_large => return false
+      :too_early => {}
+    }
+
+    // During a pause there's no earliest time, so only a change ends the sleep.
+    wait = Throttle.earliest_ns(size).map(due_ns => (due_ns - now_ns).ceil_div(1000) * 1us)
+    _ = tasks.cancel_on_wake(limits_changed, () => Timer.sleep(wait else forever))
+  }
+
   Link.write(size)
   true
 }
 
-pub fn change_limits(limits: Limits) { Throttle.change_limits(limits, FineClock.nanos()) }
+pub fn change_limits(limits: Limits) {
+  Throttle.change_limits(limits, FineClock.nanos())
+  limits_changed.wake_all()
+}
+
+type Screen {}
+
+Screen is Link {
+  fn wait_for_room(self) -> Link.wait_for_room { :ready }
+
+  fn write(self, size: Tokens) { Console.print("sent {size}") }
+}
+
+fn main() {
+  paused = Limits { rate: 0, burst: 2000, max_packet: 1500 }
+  with Link = Screen {}, Throttle = Bucket(paused, FineClock.nanos()) {
+    _ = tasks.all(
+      () => {
+        for size in [1500, 9000, 1000] {
+          if not send(size) { Console.print("dropped {size}") }
+        }
+      },
+      () => {
+        _ = tasks.sleep(50ms)
+        change_limits(Limits { ..paused, rate: 100_000 })
+        Console.print("resumed")
+      },
+    )
+  }
+}

@@ -49,7 +49,7 @@ test "only one packet leaves when a stall ends" {
   // The link is blocked right after the first packet, or while the second waits for its tokens.
   stall = Stall { from_ms: each(1, 500), until_ms: 60_000 }
   with Link = open_link([stall]), Throttle = Bucket(link, FineClock.nanos()) {
-    for _ in 0..100 { expect send(1500, Link.opened_ns) }
+    for _ in 0..100 { expect send(1500) }
     expect times_ms(Link.departures)[..4] == [0, 60_000, 61_000, 62_500]
   }
 }
@@ -59,7 +59,7 @@ test "a packet that's waiting follows a change of limits, whether that speeds it
   with Link = open_link([]), Throttle = Bucket(link, FineClock.nanos()) {
     _ = tasks.all(
       () => {
-        for _ in 0..2 { expect send(1500, Link.opened_ns) }
+        for _ in 0..2 { expect send(1500) }
       },
       () => {
         _ = tasks.sleep(500ms)
@@ -68,6 +68,31 @@ test "a packet that's waiting follows a change of limits, whether that speeds it
     )
 
     expect times_ms(Link.departures) == [0, leaves_ms]
+  }
+}
+
+test "a packet is held through a pause, unless a change makes it too large" {
+  max_packet = each(1500, 1499)
+  with Link = open_link([]), Throttle = Bucket(Limits { ..link, rate: 0 }, FineClock.nanos()) {
+    expect send(1500)
+    _ = tasks.all(
+      () => { expect send(1500) == (max_packet == 1500) },
+      () => {
+        _ = tasks.sleep(1h)
+        change_limits(Limits { ..link, max_packet })
+      },
+    )
+
+    expect times_ms(Link.departures) == if max_packet == 1500 { [0, 3_601_000] } else { [0] }
+  }
+}
+
+test "a sender that gives up while it waits is charged nothing" {
+  with Link = open_link([]), Throttle = Bucket(link, FineClock.nanos()) {
+    expect send(1500)
+    expect tasks.limit_waits(300ms, () => send(1500)) fails NoAnswer {}
+    expect send(1500)
+    expect times_ms(Link.departures) == [0, 1000]
   }
 }
 
@@ -92,7 +117,7 @@ test "whatever the stalls, every packet leaves, and no stretch of time has more 
     for packet in packets {
       _ = tasks.sleep(packet.idle_ms * 1ms)
       fits = packet.size <= limits.max_packet and (may_borrow or packet.size <= burst)
-      expect send(packet.size, FineClock.nanos()) == fits
+      expect send(packet.size) == fits
       if fits { sizes.push(packet.size) }
     }
 
@@ -116,7 +141,7 @@ test "senders that share a link keep to its limits, while it stalls and the limi
     simulate(only: [], () => {
       _ = tasks.all(
         () => tasks.each_index(3, _ => {
-          for _ in 0..2 { expect send(1500, Link.opened_ns) }
+          for _ in 0..2 { expect send(1500) }
         }),
         () => {
           _ = tasks.sleep(21s)

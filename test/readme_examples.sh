@@ -1,7 +1,8 @@
 #!/bin/sh
 set -e
 # Builds each example in README.md as an importer would, and checks that it prints the block of text
-# that follows it.
+# that follows it. The README's advice is tested and proved on the copies in demo/, so this also
+# checks that each of those is one of the examples.
 
 package=$PWD
 work=$(mktemp -d)
@@ -25,4 +26,19 @@ for number in $(seq "$examples"); do
   stet build --dev -o program
   ./program > printed
   block text "$number" | diff - printed
+  sed 's|^import acme/|import |' src/main.stet > "example_$number"
+done
+
+is_an_example() {
+  for example in example_*; do
+    if cmp -s "$example" "$1"; then return; fi
+  done
+  return 1
+}
+
+for name in shaper; do
+  if ! is_an_example "$package/demo/$name.stet"; then
+    echo "README.md doesn't show demo/$name.stet as it is."
+    exit 1
+  fi
 done
