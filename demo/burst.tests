@@ -1,0 +1,34 @@
+import token_bucket { Bucket, Limits, Mode }
+
+// Returns a full bucket for packets of 1500, with the burst that the README gives.
+fn advised(rate: Int, may_borrow: Bool, tick_ns: Int, late_ns: Int) -> Bucket {
+  limits = Limits { rate, burst: 0, max_packet: 1500 }
+  mode = if may_borrow { Bucket.borrowing(limits, 0).mode() } else { Mode.strict() }
+  burst = enough_burst(limits, mode, tick_ns, late_ns) else panic("these numbers are small")
+  var bucket = Bucket(Limits { ..limits, burst }, 0)
+  bucket.switch_mode(mode, 0)
+  bucket
+}
+
+test "a shaper that always wakes 50 microseconds late gets the whole rate" {
+  var bucket = advised(125_000_000, each(false, true), tick_ns: 1, late_ns: 50_000), now_ns = 0
+  expect bucket.limits.burst <= 7751
+  for _ in 0..100_000 {
+    while bucket.admit(1500, now_ns) != :conforms {
+      now_ns = (bucket.earliest_ns(1500) else panic("the rate isn't zero")) + 50_000
+    }
+  }
+
+  expect now_ns <= 1_200_000_000
+}
+
+test "a meter on a microsecond clock refuses nothing of an even stream, up to the whole rate" {
+  gap_ns = each(240, 120)
+  var bucket = advised(12_500_000_000, each(false, true), tick_ns: 1000, late_ns: 0), refused = 0
+  expect bucket.limits.burst <= 14_013
+  for number in 0..100_000 {
+    if bucket.admit(1500, number * gap_ns / 1000 * 1000) != :conforms { refused += 1 }
+  }
+
+  expect refused == 0
+}
