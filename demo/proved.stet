@@ -1,0 +1,117 @@
+// Laws about the advice in README.md. Each is a function that follows that advice by calling the
+// examples beside this file, and is only here for its proof.
+
+must be proved
+
+import token_bucket { Bucket, Tokens }
+import ./burst { enough_burst }
+
+// A packet that's queued. If the shaper has to wait for it, then on waking it reads a time that's
+// `delay_ns` past the packet's earliest.
+pub data Queued { size: Tokens, delay_ns: Int }
+
+// With enough burst, waking late costs nothing that adds up. However many packets a shaper sends,
+// it's done within one tick and one late wakeup of when the rate has paid for them all.
+pub fn late_shaper_gets_the_whole_rate(
+  start: Bucket,
+  tick_ns: Int,
+  late_ns: Int,
+  packets: [Queued],
+) -> ProofOnly<Bool> {
+  require tick_ns >= 1, late_ns >= 0
+  require enough_burst(start.limits, start.mode(), tick_ns, late_ns) is some(enough)
+    and enough <= start.limits.burst
+
+  // A sleep is measured from a reading of the clock, which may be nearly a tick behind.
+  require every packet in packets { 0 <= packet.delay_ns < tick_ns + late_ns }
+  claim succeeds and result
+
+  spec limits = start.limits
+  spec room = limits.rate * (tick_ns + late_ns)
+  prove room <= limits.parts(limits.burst - if start.may_borrow { 0 } else { limits.max_packet })
+  spec var sent = 0
+  var bucket = copy start
+  for packet in packets {
+    invariant limits.parts(sent) + bucket.exact_balance()
+      == start.exact_balance() + limits.rate * (bucket.latest_ns - start.latest_ns)
+
+    // Once the shaper has had to wait, it holds less than a tick and a late wakeup earn.
+    invariant bucket.latest_ns == start.latest_ns or bucket.exact_balance() < room
+
+    due_ns = bucket.earliest_ns(packet.size) else continue
+    delay_ns = if due_ns > bucket.latest_ns { packet.delay_ns } else { 0 }
+    now_ns = due_ns.checked_add(delay_ns) else continue
+    if due_ns > bucket.latest_ns {
+      prove not bucket.would_conform(packet.size, due_ns - 1)
+      proof late_wakeup_spills_nothing(bucket, packet.size, due_ns, now_ns, tick_ns + late_ns)
+    }
+
+    if bucket.admit(packet.size, now_ns) != :conforms { return proof_only(false) }
+    spec sent += packet.size
+  }
+
+  spec elapsed_ns = bucket.latest_ns - start.latest_ns
+  spec to_earn = limits.parts(sent) - start.exact_balance()
+  proof_only(elapsed_ns == 0 or limits.rate * (elapsed_ns - tick_ns - late_ns) < to_earn)
+}
+
+// A packet was still too early a nanosecond before it was due, so what's earned from then until the
+// shaper wakes fits in the room to spare.
+proof fn late_wakeup_spills_nothing(
+  bucket: Bucket,
+  size: Int,
+  due_ns: Int,
+  now_ns: Int,
+  slack_ns: Int,
+) {
+  spec limits = bucket.limits
+  spec needed = if bucket.may_borrow { 0 } else { limits.parts(size) }
+  spec unspilled = bucket.exact_balance() + limits.rate * (now_ns - bucket.latest_ns)
+
+  require size <= limits.max_packet, not bucket.would_conform(size, due_ns - 1)
+  require due_ns <= now_ns < due_ns + slack_ns
+  require needed + limits.rate * slack_ns <= limits.parts(limits.burst)
+
+  claim bucket.balance_at(now_ns) == unspilled and unspilled < needed + limits.rate * slack_ns
+}
+
+// A packet that really arrives at `arrival_ns`, when the clock reads `stamp_ns`.
+pub data Stamped { size: Tokens, arrival_ns: Int, stamp_ns: Int }
+
+// With enough burst, a coarse clock refuses nothing of a stream that keeps to the rate.
+pub fn coarse_meter_refuses_nothing(start: Bucket, tick_ns: Int, packets: [Stamped]) -> Bool {
+  require tick_ns >= 1, start.balance() == start.limits.burst
+  require enough_burst(start.limits, start.mode(), tick_ns, 0) is some(enough)
+    and enough <= start.limits.burst
+  require every packet in packets {
+    packet.size <= start.limits.max_packet
+      and start.latest_ns <= packet.stamp_ns <= packet.arrival_ns < packet.stamp_ns + tick_ns
+  }
+
+  // The clock doesn't go back, and no packet comes until the rate has paid for the one before it.
+  require every at in 1..packets.size {
+    packets[at - 1].stamp_ns <= packets[at].stamp_ns
+      and packets[at - 1].size * start.limits.period_ns
+        <= start.limits.rate * (packets[at].arrival_ns - packets[at - 1].arrival_ns)
+  }
+
+  claim succeeds and result
+
+  spec limits = start.limits
+  var bucket = copy start
+  for at, packet in packets {
+    // By the true time, the bucket was full when the last packet came.
+    invariant if at == 0 {
+      identical(bucket, start)
+    } else {
+      last = packets[at - 1]
+      bucket.latest_ns == last.stamp_ns
+        and bucket.exact_balance() + limits.rate * (last.arrival_ns - last.stamp_ns)
+          >= limits.parts(limits.burst - last.size)
+    }
+
+    if bucket.admit(packet.size, packet.stamp_ns) != :conforms { return false }
+  }
+
+  true
+}
