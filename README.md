@@ -53,9 +53,6 @@ demo/main.stet has a meter and a shaper in both modes. Build it with
 - **Sizes and limits** are `Tokens`, which is any Int from 0 up. Passing a negative number panics in
   your code, so check one from outside with `Tokens.of(n)`. The exception is `period_ns`, which has
   to be at least 1, so check that with `Period.of(n)`.
-- **To get the whole rate, leave room to spare.** A wait is rounded up to a nanosecond, and what
-  doesn't fit in the bucket by then is lost. So make the burst at least what one nanosecond earns,
-  plus your largest packet if the bucket is strict.
 - **A Bucket is a plain value,** and a copy has its own tokens. Pass it with `edit` to spend from it.
 
 ## Shaping
@@ -146,6 +143,47 @@ sent 1000
   leaves together with the burst that's earned meanwhile.
 - **Wake the shaper after a change of limits or a switch of mode,** as its packet may now conform
   sooner, later or not at all.
+
+## Getting the whole rate
+What's earned while the bucket is full is lost, so it needs room for what's earned while a shaper
+oversleeps or the clock stands still. Make the burst at least **what the rate earns in one tick of
+the clock plus the longest that a shaper may wake late,** rounded up, plus the maximum packet if the
+bucket is strict.
+
+```stet
+import acme/token_bucket { Limits, Mode, Tokens }
+
+// Returns a burst that's enough for the rate and the maximum packet, or none if no Int is.
+pub fn enough_burst(limits: Limits, mode: Mode, tick_ns: Int, late_ns: Int) -> Tokens? {
+  require tick_ns >= 1, late_ns >= 0
+
+  room = try limits.rate.mul_div(try tick_ns.checked_add(late_ns), limits.period_ns, :ceiling)
+  room.checked_add(if mode.may_borrow { 0 } else { limits.max_packet })
+}
+
+fn main() {
+  gigabit = Limits { rate: 125_000_000, burst: 0, max_packet: 1500 }
+  shaper = enough_burst(gigabit, Mode.strict(), tick_ns: 1, late_ns: 50_000) else return
+  Console.print("{shaper} for a shaper that may wake 50 µs late")
+
+  hundred_gigabits = Limits { ..gigabit, rate: 12_500_000_000 }
+  meter = enough_burst(hundred_gigabits, Mode.strict(), tick_ns: 1000, late_ns: 0) else return
+  Console.print("{meter} for a meter on a microsecond clock")
+}
+```
+That prints:
+```text
+7751 for a shaper that may wake 50 µs late
+14000 for a meter on a microsecond clock
+```
+
+- **The tick** is the step in which your clock really moves. That's 1000 ns for
+  `Clock.monotonic_micros()`, and up to 100 ns for `FineClock.nanos()`, or more in a browser.
+- **Lateness** is all that delays a shaper past a packet's earliest time, including the rounding of
+  its sleep and other work on its core. Measure it, since it can be milliseconds on a busy machine.
+  A meter never sleeps, so for one it's 0.
+- **That's enough for even traffic.** For a meter, add any bunching that you mean to allow.
+- **Work it out again when you change limits,** as it goes by the rate and the maximum packet.
 
 ## Changing limits
 `change_limits` gives a bucket a new rate, period, burst and maximum packet, and keeps its balance
@@ -323,9 +361,13 @@ the time.
 **Traffic, while the limits and the mode stay the same**
 - The packets that conform in any stretch of time add up to no more than one burst plus what the
   rate earns in that time, plus one maximum packet if the bucket borrows.
-- A shaper that waits for a packet's earliest time is never refused it. If its packets are all
-  waiting and the bucket has room to spare, as described above, it's done within a nanosecond of
-  when the rate has paid for them all.
+- A shaper that offers a packet at its earliest time, or later, is never refused it.
+- With the burst that `enough_burst` gives, or more, a shaper whose packets are all waiting is done
+  within one tick and one late wakeup of when the rate has paid for them all. That's if it only
+  loses time when it has to wait, and then less than a tick plus the lateness that you gave.
+- With that burst, a meter that starts full refuses nothing of a stream in which each packet is
+  within the maximum, and comes once the rate has paid for the one before, although its clock is up
+  to a tick behind.
 
 **Changes of limits, and switches of mode**
 - A change carries over the exact balance, less only the cut to the new burst and the rounding to a
@@ -369,6 +411,8 @@ works, is only tested.
 - That the shaper above admits each packet at the time when it leaves, so that the bounds on traffic
   hold for the link whatever the stalls, and that limits can change while it waits
   (demo/shaper.tests).
+- That `enough_burst` gives a burst for ordinary limits, and not a needlessly large one
+  (demo/burst.tests).
 - That the examples above print what they say, and that those in demo/ are the same code
   (test/readme_examples.sh).
 - That the period is one second by default, how the failures are worded, and the demo.

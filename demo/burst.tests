@@ -22,6 +22,14 @@ test "a shaper that always wakes 50 microseconds late gets the whole rate" {
   expect now_ns <= 1_200_000_000
 }
 
+test "the burst goes by the period, is rounded up, and is none if it's too large for an Int" {
+  slow = Limits { rate: 3, period_ns: 10, burst: 0, max_packet: 5 }
+  expect enough_burst(slow, Mode.strict(), tick_ns: 4, late_ns: 3) == 8
+  expect enough_burst(slow, Bucket.borrowing(slow, 0).mode(), tick_ns: 4, late_ns: 3) == 3
+  fastest = Limits { ..slow, rate: Int.max_value() }
+  expect enough_burst(fastest, Mode.strict(), tick_ns: each(10, 11), late_ns: 0) is none
+}
+
 test "a meter on a microsecond clock refuses nothing of an even stream, up to the whole rate" {
   gap_ns = each(240, 120)
   var bucket = advised(12_500_000_000, each(false, true), tick_ns: 1000, late_ns: 0), refused = 0
