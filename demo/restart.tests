@@ -1,0 +1,20 @@
+import token_bucket { Bucket, Limits }
+
+const second = 1_000_000_000
+const hour = 3600 * second
+
+test "a debt is still owed after a restart" {
+  var before = Bucket.borrowing(Limits { rate: 1000, burst: 500, max_packet: 1500 }, hour)
+  expect before.admit(1500, hour) == :conforms
+  var bucket = restore(save(edit before, hour), 0)
+  expect bucket.admit(1500, 0) == :too_early
+  expect bucket.earliest_ns(1500) == second
+}
+
+test "a daily quota that's spent is still spent after a restart, which loses the fraction" {
+  var before = Bucket(Limits { rate: 3, period_ns: 24 * hour, burst: 3, max_packet: 1 }, 0)
+  for _ in 0..3 { expect before.admit(1, 0) == :conforms }
+  var bucket = restore(save(edit before, 7 * hour), 7 * hour)
+  expect bucket.admit(1, 7 * hour) == :too_early
+  expect before.earliest_ns(1) == 8 * hour and bucket.earliest_ns(1) == 15 * hour
+}
