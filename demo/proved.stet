@@ -5,6 +5,7 @@ must be proved
 
 import token_bucket { Bucket, Tokens }
 import ./burst { enough_burst }
+import ./restart { restore, save }
 
 // A packet that's queued. If the shaper has to wait for it, then on waking it reads a time that's
 // `delay_ns` past the packet's earliest.
@@ -114,4 +115,21 @@ pub fn coarse_meter_refuses_nothing(start: Bucket, tick_ns: Int, packets: [Stamp
   }
 
   true
+}
+
+// A restart never gains a token or forgives a debt, whatever the new clock reads. It always works,
+// keeps the limits and the mode, and loses less than one token of what was held at the save.
+pub fn restart_gains_nothing(start: Bucket, saved_ns: Int, restart_ns: Int) -> ProofOnly<Bool> {
+  require start.latest_ns <= saved_ns
+  claim succeeds and result
+
+  var stopped = copy start
+  bucket = restore(save(edit stopped, saved_ns), restart_ns)
+  spec held = start.balance_at(saved_ns)
+  proof_only(
+    bucket.limits == start.limits
+      and bucket.may_borrow == start.may_borrow
+      and bucket.latest_ns == restart_ns
+      and held - start.limits.parts(1) < bucket.exact_balance() <= held
+  )
 }
