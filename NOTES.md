@@ -27,13 +27,14 @@ The rate, the burst size, the maximum packet and the mode are those in force at 
     mode.
 12. A switch never gains or loses me any part of a token, however often I switch.
 13. If I shape as the README says, no stall between packets lets out more than the limits allow.
+14. Restarting from a balance that I read never gains me a token or forgives a debt.
 
 ## Other rules
-- A new bucket starts full.
+- A new bucket starts full, unless it's given a balance.
 - A call whose time goes back fails, and changes nothing. A change of limits or a switch fails that
   way whatever the debt.
 - A time far in the future is accepted, even with a packet that's too large. Every earlier time then
-  fails, and only a new bucket recovers.
+  fails, and only a new bucket recovers, which can start from a stated balance.
 - A shaper with no room to spare may fall short of the rate, since each wait is rounded up to a
   nanosecond and the excess spills. At 100 Gb/s, with packets and a strict burst of 64 bytes, it
   gets 85%.

@@ -34,20 +34,21 @@ demo/main.stet has a meter and a shaper in both modes. Build it with
 |-|-|
 | `Bucket(limits, now_ns)` | Makes a full, strict bucket. A packet up to `max_packet` conforms once the bucket holds its whole size. |
 | `Bucket.borrowing(limits, now_ns)` | Makes a full bucket that lends. See below. |
+| `Bucket.with_balance(limits, mode, balance, now_ns)` | Makes a bucket in either mode that holds a stated balance. See Restarting. |
 | `admit(size, arrival_ns)` | Refills, says whether the packet conforms, and takes its size if it does. |
 | `earliest_ns(size)` | Returns the first time from `latest_ns` on at which the packet would conform, or none if it never would under the current limits and mode. |
 | `refill(now_ns)` | Brings the bucket up to a time, with no packet. |
 | `balance()` | Returns the balance at `latest_ns`, rounded down. The bucket keeps the fraction. |
 | `change_limits(limits, now_ns)` | Refills, and follows new limits from then on. See below. |
 | `switch_mode(mode, now_ns)` | Refills, and turns borrowing on or off from then on. See below. |
-| `mode()` | Returns the mode, as `switch_mode` takes it. The field `may_borrow` says which it is. |
+| `mode()` | Returns the mode, as `switch_mode` and `with_balance` take it. The field `may_borrow` says which it is. |
 
 - **Times** are Ints of nanoseconds on any clock that never goes back, such as `FineClock.nanos()`
   or `Clock.monotonic_micros() * 1000`. The field `latest_ns` is the latest that the bucket has been
   given. `admit`, `refill`, `change_limits` and `switch_mode` fail with `TimeWentBack` for an
   earlier one, and change nothing. To judge a straggler as if it had only just arrived, pass
   `max(arrival_ns, bucket.latest_ns)`. Don't pass a time that a sender chose, since one far in the
-  future stops all refills until then.
+  future stops all refills until then. Restarting, below, has the way back.
 - **Rates** are per second, unless you set `period_ns`. For three tokens a minute, write
   `Limits { rate: 3, period_ns: 60_000_000_000, burst: 3, max_packet: 1 }`.
 - **Sizes and limits** are `Tokens`, which is any Int from 0 up. Passing a negative number panics in
@@ -314,6 +315,64 @@ may borrow: false, with 0 left
 - **To move to a plan with another mode and other limits, switch first.** If that's accepted, the
   change of limits at the same time will be too, so the move is never left half done.
 
+## Restarting
+A new bucket is full, so making one after a restart would forgive a debt and hand out a burst. Save
+the balance with the limits and the mode, and start from it with `Bucket.with_balance`.
+
+```stet
+import json { Json }
+import acme/token_bucket { Bucket, Limits, Mode }
+
+pub data Saved { limits: Limits, may_borrow: Bool, balance: Int }
+
+Saved is Json
+
+pub fn save(edit bucket: Bucket, now_ns: Int) -> Saved {
+  bucket.refill(now_ns)
+  Saved { limits: bucket.limits, may_borrow: bucket.may_borrow, balance: bucket.balance() }
+}
+
+// In a project that forbids borrowing, always pass `Mode.strict()`.
+pub fn restore(saved: Saved, now_ns: Int) -> Bucket {
+  mode = if saved.may_borrow { Bucket.borrowing(saved.limits, 0).mode() } else { Mode.strict() }
+  Bucket.with_balance(saved.limits, mode, saved.balance, now_ns)
+}
+
+fn main() {
+  var bucket = Bucket.borrowing(Limits { rate: 1000, burst: 500, max_packet: 1500 }, 7_000_000_000)
+  Console.print("{bucket.admit(1500, 7_000_000_000)}, with {bucket.balance()} left")
+  stored = json.encode(save(edit bucket, 7_000_000_000))
+
+  // The program starts again, and its clock now reads 0.
+  var restarted = restore(json.decode<Saved>(stored), 0)
+  Console.print("{restarted.admit(1500, 0)}, with {restarted.balance()} left")
+  if restarted.earliest_ns(1500) is some(time_ns) { Console.print("next at {time_ns} ns") }
+}
+```
+That prints:
+```text
+conforms, with -1000 left
+too_early, with -1000 left
+next at 1000000000 ns
+```
+
+- **The balance is in whole tokens, so the fraction of a token is lost.** `balance()` rounds down,
+  and a debt away from zero. At three tokens a day, a restart can cost eight hours of earning.
+- **Save after the last packet.** Whatever conforms after a save is forgotten, so if a crash mustn't
+  gain anything, save between admitting each packet and sending it.
+- **The bucket earns from the time that you state.** With the current time, it earns nothing for the
+  time that you were down. To count that, as for a daily quota, subtract it from the current time.
+  Never state a time from before the save, since that stretch would be paid twice, or one that was
+  read from another clock, such as a monotonic clock before a reboot.
+- **A balance above the burst** is cut to the burst.
+- **Too deep a debt** fails with `BalanceTooLow`, which you can catch. That's any negative balance
+  if the bucket is strict, and a debt of more than one maximum packet if it borrows. So restore the
+  limits and the mode that you saved, and change them afterward.
+- **This is also the way back from a time far in the future.** Start again at the current time, with
+  `bucket.limits` and `bucket.mode()`. The bad time has filled the bucket and repaid any debt, so
+  don't go by its `balance()`. Unless you know the true one, start from 0, or from minus the maximum
+  packet if it borrows.
+
 ## Forbidding borrowing
 To forbid borrowing in all of your project, and in the libraries that it uses, add this block to
 your package.stet.
@@ -379,6 +438,12 @@ the time.
 - However often you change or switch, the packets that conform in any stretch of time add up to no
   more than the exact balance at its start, plus what each rate earned while in force. If the bucket
   borrows at the end of the stretch, add the maximum packet in force then.
+
+**Restarts**
+- `Bucket.with_balance` gives exactly the limits, the mode, the time and the balance that you state,
+  less the cut to the burst. It fails exactly when the debt is deeper than the mode allows.
+- Restoring what was saved, as shown above, always works, and keeps the limits and the mode. It
+  starts with no more than was held at the save, and loses less than one token.
 
 **Failures**
 - `admit`, `refill`, `change_limits` and `switch_mode` fail with `TimeWentBack` exactly when the time

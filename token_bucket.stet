@@ -67,9 +67,19 @@ StillInDebt is Shown {
   }
 }
 
-// A mode to switch a bucket to: `Mode.strict()`, or `Bucket.borrowing(limits, now_ns).mode()`.
+// A bucket was to start with more debt than its mode allows. `lowest` is 0 if it's strict, and
+// minus one maximum packet if it borrows.
+pub data BalanceTooLow { given: Int, lowest: Int }
+
+BalanceTooLow is Shown {
+  fn text(self) -> Text {
+    "the balance of {@given} is below the lowest allowed, which is {@lowest}"
+  }
+}
+
+// A mode to give a bucket: `Mode.strict()`, or `Bucket.borrowing(limits, now_ns).mode()`.
 //
-// There's no `Mode.borrowing()`, so that a ban on `Bucket.borrowing` covers switches too. If it got
+// There's no `Mode.borrowing()`, so that a ban on `Bucket.borrowing` covers modes too. If it got
 // its own permit it would escape that ban, and if it called `Bucket.borrowing` it would break the
 // build of every project that has the ban.
 pub type Mode { pub readonly may_borrow: Bool, permit: Permit? = none }
@@ -135,6 +145,34 @@ pub restricted fn Bucket.borrowing(limits: Limits, now_ns: Int) -> Bucket {
     latest_ns: now_ns,
     shortfall: u128.zero,
     permit: permit.issue(),
+  }
+}
+
+// Makes a bucket that holds `balance` whole tokens at `now_ns`, and earns from then on, as after a
+// restart. A balance above the burst is cut to it.
+pub fn Bucket.with_balance(limits: Limits, mode: Mode, balance: Int, now_ns: Int) -> Bucket
+    fails BalanceTooLow {
+  claim fails == (balance < -limits.max_packet or (balance < 0 and not mode.may_borrow))
+  claim if fails BalanceTooLow(error) {
+    error.given == balance and error.lowest == if mode.may_borrow { -limits.max_packet } else { 0 }
+  }
+
+  claim if succeeds {
+    result.limits == limits
+      and result.latest_ns == now_ns
+      and result.may_borrow == mode.may_borrow
+      and result.exact_balance() == limits.parts(min(balance, limits.burst))
+  }
+
+  lowest = if mode.may_borrow { -limits.max_packet } else { 0 }
+  if balance < lowest { fail BalanceTooLow { given: balance, lowest } }
+  missing = i128(limits.burst) - min(balance, limits.burst)
+  Bucket {
+    limits,
+    may_borrow: mode.may_borrow,
+    latest_ns: now_ns,
+    shortfall: u128.mul_wide(u64(missing), u64(limits.period_ns)),
+    permit: mode.permit,
   }
 }
 
@@ -250,7 +288,7 @@ pub fn Bucket.change_limits(edit self, limits: Limits, now_ns: Int)
   self = Bucket { ..refilled, limits, shortfall }
 }
 
-// Returns the bucket's mode, which can be given to this bucket or another by `switch_mode`.
+// Returns the bucket's mode, which `switch_mode` and `Bucket.with_balance` can give to any bucket.
 pub fn Bucket.mode(self) -> Mode {
   claim result.may_borrow == @may_borrow
 
