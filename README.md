@@ -444,6 +444,8 @@ the time.
   less the cut to the burst. It fails exactly when the debt is deeper than the mode allows.
 - Restoring what was saved, as shown above, always works, and keeps the limits and the mode. It
   starts with no more than was held at the save, and loses less than one token.
+- The bound on traffic across changes and switches also holds across any number of restarts, if each
+  is from the latest `balance()`, with the same limits and mode, at `latest_ns` or later.
 
 **Failures**
 - `admit`, `refill`, `change_limits` and `switch_mode` fail with `TimeWentBack` exactly when the time

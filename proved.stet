@@ -153,9 +153,14 @@ pub fn waiting_is_bounded(start: Bucket, packet: Packet) -> Bool {
   bucket.admit(packet.size, packet.arrival_ns) == :conforms
 }
 
-// The remaining laws are about changes of limits and switches of mode.
+// The remaining laws are about changes of limits, switches of mode and restarts.
 
-pub type Call = admit(Packet) | refill(Int) | change_limits(Limits, Int) | switch_mode(Mode, Int)
+pub type Call =
+  | admit(Packet)
+  | refill(Int)
+  | change_limits(Limits, Int)
+  | switch_mode(Mode, Int)
+  | restart(Int)
 
 // An exact number of tokens, for adding up what was earned under different periods.
 spec data Fraction { numerator: Int, denominator: Int }
@@ -171,12 +176,12 @@ spec fn Fraction.is_at_least(self, parts: Int, period_ns: Int) -> Bool {
   @denominator > 0 and parts * @denominator <= @numerator * period_ns
 }
 
-// Changing limits or modes never makes a token or forgives a debt. From any state, whatever calls
-// are made, the packets that conform add up to no more than the balance at the start and what each
-// rate earns while it's in force. If the bucket borrows at the end, that adds the maximum packet
-// that's then in force.
+// Changing limits or modes, or restarting from the balance, never makes a token or forgives a debt.
+// From any state, whatever calls are made, the packets that conform add up to no more than the
+// balance at the start and what each rate earns while it's in force. If the bucket borrows at the
+// end, that adds the maximum packet that's then in force.
 pub fn traffic_is_bounded_across_changes(start: Bucket, calls: [Call]) -> ProofOnly<Bool> {
-  claim result
+  claim succeeds and result
 
   spec var allowance = Fraction {
     numerator: start.exact_balance(),
@@ -204,6 +209,11 @@ pub fn traffic_is_bounded_across_changes(start: Bucket, calls: [Call]) -> ProofO
       :refill(now_ns) => bucket.refill(now_ns) catch _ { continue }
       :change_limits(limits, now_ns) => bucket.change_limits(limits, now_ns) catch _ { continue }
       :switch_mode(mode, now_ns) => bucket.switch_mode(mode, now_ns) catch _ { continue }
+      :restart(now_ns) => {
+        // The law is only about a restart that comes after the balance was read.
+        if now_ns < bucket.latest_ns { continue }
+        bucket = Bucket.with_balance(bucket.limits, bucket.mode(), bucket.balance(), now_ns)
+      }
     }
 
     spec earned = before.limits.rate * (bucket.latest_ns - before.latest_ns)

@@ -1,6 +1,6 @@
 // Compares the package with a slow bucket that's written from the spec's words. The model keeps
 // whole tokens and a fraction, and lives through every nanosecond.
-import token_bucket { Bucket, DebtTooDeep, Limits, Mode, StillInDebt }
+import token_bucket { BalanceTooLow, Bucket, DebtTooDeep, Limits, Mode, StillInDebt }
 
 type Model { limits: Limits, may_borrow: Bool, tokens: Int, fraction: Int = 0, now: Int }
 
@@ -66,7 +66,19 @@ type Small = Int where 0 <= it <= 9
 type SmallLimits { rate: Small, burst: Small, max_packet: Small, period_ns: Small }
   where period_ns >= 1
 
-type Step = wait(Small) | send(Small) | refill | change(SmallLimits) | switch(Bool)
+type Balance = Int where -10 <= it <= 10
+
+type Step =
+  | wait(Small)
+  | send(Small)
+  | refill
+  | change(SmallLimits)
+  | switch(Bool)
+  | start(Bool, Balance)
+
+fn mode_that(lends: Bool, limits: Limits) -> Mode {
+  if lends { Bucket.borrowing(limits, 0).mode() } else { Mode.strict() }
+}
 
 test "a bucket agrees with the model" (
   rate: Small,
@@ -114,7 +126,7 @@ test "a bucket agrees with the model" (
         model.change(wanted)
       }
       :switch(lends) => {
-        mode = if lends { Bucket.borrowing(limits, start).mode() } else { Mode.strict() }
+        mode = mode_that(lends, limits)
         if not lends and model.owes_more_than(0) {
           before = bucket
           first = model.first_owing_at_most(0)
@@ -125,6 +137,24 @@ test "a bucket agrees with the model" (
 
         bucket.switch_mode(mode, model.now)
         model.may_borrow = lends
+      }
+      :start(lends, tokens) => {
+        mode = mode_that(lends, limits)
+        if tokens < 0 and (not lends or -tokens > model.limits.max_packet) {
+          expect Bucket.with_balance(model.limits, mode, tokens, model.now) fails BalanceTooLow {
+            ..,
+          }
+
+          continue
+        }
+
+        bucket = Bucket.with_balance(model.limits, mode, tokens, model.now)
+        model = Model {
+          ..model,
+          may_borrow: lends,
+          tokens: min(tokens, model.limits.burst),
+          fraction: 0,
+        }
       }
     }
 
