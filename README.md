@@ -391,8 +391,9 @@ The line `nobody may use acme/token_bucket.Bucket.borrowing` bans borrowing alon
 package with that name. It doesn't stop a library that has added this one under another scope, if
 you've granted that library borrowing.
 
-Under either ban you can still switch a bucket to strict. A ban is on where borrowing starts, so a
-library that its user hands a borrowing bucket or mode can switch other buckets to it.
+Under either ban you can still switch a bucket to strict, and start a strict one from a balance. A
+ban is on where borrowing starts, so a library that its user hands a borrowing bucket or mode can
+give that mode to other buckets.
 
 ## What's proved
 These hold for all limits, sizes and times. They rest on the claims of Stet's std, such as those of
@@ -470,9 +471,10 @@ token_bucket.stet offers can call for a new one. That nothing else makes a permi
 works, is only tested.
 
 ## What's only tested
-- That the compiler refuses a project that makes or switches a bucket to borrow after forbidding it,
-  whether by itself or through a library, and that such a project can still change limits and switch
-  to strict (test/readme_ban.sh and test/importers.sh).
+- That the compiler refuses a project that makes, restarts or switches a bucket to borrow after
+  forbidding it, whether by itself or through a library, and that such a project can still change
+  limits, switch to strict and start a strict bucket from a balance (test/readme_ban.sh and
+  test/importers.sh).
 - That no constant, default or other module gets a permit, that permit.stet has no second way to
   make one, and that the package offers no wrapper of `Bucket.borrowing` (test/back_doors.sh).
 - That the shaper above admits each packet at the time when it leaves, so that the bounds on traffic

@@ -25,7 +25,7 @@ $imports
 fn main() {
   limits = Limits { rate: 1000, burst: 500, max_packet: 1500 }
   $2
-  Console.print("{bucket.admit(1500, 0)} {bucket.balance()}")
+  Console.print("{bucket.admit(1500, bucket.latest_ns)} {bucket.balance()}")
 }
 END
   stet build --dev -o program > log 2>&1
@@ -51,18 +51,30 @@ strict='var bucket = Bucket(limits, 0)'
 borrowing='var bucket = Bucket.borrowing(limits, 0)'
 switched="$strict
   bucket.switch_mode(Bucket.borrowing(limits, 0).mode(), 0)"
+started='wide = Limits { ..limits, burst: 2000 }
+  var bucket = Bucket.with_balance(wide, Mode.strict(), 500, 7_000_000_000)
+  _ = bucket.admit(1, 6_000_000_000) catch e { Console.print("{e}") }
+  for size in [501, 500] { Console.print("{bucket.admit(size, 7_000_000_000)}") }'
+started_in_debt='mode = Bucket.borrowing(limits, 0).mode()
+  var bucket = Bucket.with_balance(limits, mode, -1000, 0)'
 ban='nobody may use acme/token_bucket.Bucket.borrowing'
 
 prints 'conforms -1000' '' "$borrowing"
 prints 'conforms -1000' '' "$switched"
+prints 'too_early -1000' '' "$started_in_debt"
 for limit in "$ban" 'nobody may use other opt-outs'; do
   prints 'too_large 500' "$limit" "$strict"
   prints 'too_early 500' "$limit" "$strict
   bucket.change_limits(Limits { ..limits, burst: 2000 }, 0)"
   prints 'too_large 500' "$limit" "$strict
   bucket.switch_mode(Mode.strict(), 0)"
+  prints 'the time went back from 7000000000 ns to 6000000000 ns
+too_early
+conforms
+too_early 0' "$limit" "$started"
   is_refused 'over-limits: .*Bucket.borrowing' "$limit" "$borrowing"
   is_refused 'over-limits: .*Bucket.borrowing' "$limit" "$switched"
+  is_refused 'over-limits: .*Bucket.borrowing' "$limit" "$started_in_debt"
 done
 
 # A program can keep another opt-out that it needs, and still ban this one.

@@ -2,7 +2,7 @@
 set -e
 # Checks that the ban in README.md, copied as it's written there, forbids borrowing in every part of
 # a project, whichever copy of the package would lend, and whatever has been granted. That goes for
-# a bucket that's switched to borrowing, as well as one that's made so.
+# a bucket that's switched to borrowing or started in debt, as well as one that's made so.
 
 package=$PWD
 work=$(mktemp -d)
@@ -24,6 +24,9 @@ start_project() {
 by_making="Bucket.borrowing($limits, 0).may_borrow"
 by_switching="var bucket = Bucket($limits, 0)
   bucket.switch_mode(Bucket.borrowing(bucket.limits, 0).mode(), 0) catch _ { return false }
+  bucket.may_borrow"
+by_starting="mode = Bucket.borrowing($limits, 0).mode()
+  bucket = Bucket.with_balance($limits, mode, -1000, 0) catch _ { return false }
   bucket.may_borrow"
 
 # Makes a library that borrows from the package in $1, which it knows as $2, by the code in $3.
@@ -74,6 +77,12 @@ through_a_switch() {
   add_uplink beta/token_bucket
 }
 
+through_a_start() {
+  make_uplink "$package" beta/token_bucket "$by_starting"
+  start_project project "$package" acme/token_bucket
+  add_uplink beta/token_bucket
+}
+
 through_another_version() {
   mkdir -p "$work/version"
   cp "$package"/*.stet "$work/version"
@@ -118,7 +127,7 @@ report() {
 }
 
 for route in directly through_the_same_copy through_another_scope through_a_switch \
-  through_another_version; do
+  through_a_start through_another_version; do
   for place in in_the_main_program in_a_second_program in_a_library; do
     $route
     $place
