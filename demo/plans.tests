@@ -1,0 +1,21 @@
+import token_bucket { Bucket, DebtTooDeep, Limits }
+
+const second = 1_000_000_000
+
+const lower = Limits { rate: 100, burst: 500, max_packet: 600 }
+
+// Returns a customer who owes 1000 tokens at time 0, and repays one in each millisecond.
+fn in_debt() -> Customer {
+  var bucket = Bucket.borrowing(Limits { rate: 1000, burst: 500, max_packet: 1500 }, 0)
+  expect bucket.admit(1500, 0) == :conforms
+  Customer { bucket }
+}
+
+test "a busy sender can't put off a lower plan" {
+  var customer = in_debt()
+  plan = Plan { limits: lower, mode: customer.bucket.mode() }
+  expect customer.move_to(plan, 0) fails DebtTooDeep { earliest_ns: some(400_000_000) }
+  expect customer.admit(1500, second) == :too_large
+  expect customer.bucket.limits == lower and customer.next_plan is none
+  expect customer.admit(600, second) == :conforms
+}
