@@ -5,6 +5,7 @@ must be proved
 
 import token_bucket { Bucket, Tokens }
 import ./burst { enough_burst }
+import ./plans { Customer, Plan }
 import ./restart { restore, save }
 
 // A packet that's queued. If the shaper has to wait for it, then on waking it reads a time that's
@@ -132,4 +133,36 @@ pub fn restart_gains_nothing(start: Bucket, saved_ns: Int, restart_ns: Int) -> P
       and bucket.latest_ns == restart_ns
       and held - start.limits.parts(1) < bucket.exact_balance() <= held
   )
+}
+
+pub data Packet { size: Tokens, arrival_ns: Int }
+
+fn is_on(customer: Customer, plan: Plan) -> Bool {
+  customer.next_plan is none
+    and customer.bucket.limits == plan.limits
+    and customer.bucket.may_borrow == plan.mode.may_borrow
+}
+
+// No sender can put off a move. Once it's asked for, a packet only conforms under the new plan, and
+// each packet finds the move finished unless there's still a debt.
+pub fn sender_cant_put_off_a_move(
+  start: Customer,
+  plan: Plan,
+  asked_ns: Int,
+  packets: [Packet],
+) -> Bool {
+  claim result
+
+  var customer = copy start
+  customer.move_to(plan, asked_ns) catch _ {}
+  for packet in packets {
+    invariant is_on(customer, plan) or identical(customer.next_plan, some(plan))
+
+    verdict = customer.admit(packet.size, packet.arrival_ns) catch _ { continue }
+    if verdict == :conforms and packet.size > plan.limits.max_packet { return false }
+    is_waiting = verdict != :conforms and customer.bucket.balance() < 0
+    if not (is_on(customer, plan) or is_waiting) { return false }
+  }
+
+  true
 }
