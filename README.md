@@ -144,6 +144,8 @@ sent 1000
   leaves together with the burst that's earned meanwhile.
 - **Wake the shaper after a change of limits or a switch of mode,** as its packet may now conform
   sooner, later or not at all.
+- **A bucket that borrows may refuse a change.** Then try it again just before each `admit`, as in
+  Changing plan.
 
 ## Getting the whole rate
 What's earned while the bucket is full is lost, so it needs room for what's earned while a shaper
@@ -229,7 +231,8 @@ next at 5500000000 ns
 - **A debt that's more than the new maximum packet** makes the whole change fail with `DebtTooDeep`,
   and leaves the bucket as it was. Its `earliest_ns` is the first time at which the same change
   would be accepted, if nothing else were done first. That's none if the current rate is zero, or
-  the time wouldn't fit in an Int. Only a bucket that borrows can be refused this way.
+  the time wouldn't fit in an Int. Only a bucket that borrows can be refused this way. Try again
+  before you admit each packet, as in Changing plan, or a busy sender can put it off forever.
 
 ## Borrowing
 In a bucket that borrows, any packet up to `max_packet` conforms as long as the balance isn't
@@ -310,10 +313,60 @@ may borrow: false, with 0 left
   switch fails with `StillInDebt`, and leaves the bucket as it was, still borrowing. Its
   `earliest_ns` is the first time at which the switch would be accepted, if nothing else were done
   first. That's none if the rate is zero, or the time wouldn't fit in an Int.
-- **After a refusal, try again before you admit each packet.** Otherwise a busy sender borrows again
-  as soon as the debt is repaid, and can put the switch off forever.
-- **To move to a plan with another mode and other limits, switch first.** If that's accepted, the
-  change of limits at the same time will be too, so the move is never left half done.
+- **After a refusal, try again before you admit each packet,** as the next section shows.
+
+## Changing plan
+A debt can hold up a change of limits or a switch, and a busy sender borrows again as soon as it's
+repaid. So keep the plan that was refused, and **try it again just before you admit each packet, at
+that packet's time.** Nothing conforms during a debt, so the new plan is in force before another
+packet conforms.
+
+```stet
+import acme/token_bucket { Bucket, Limits, Mode, Tokens, Verdict }
+
+pub data Plan { limits: Limits, mode: Mode }
+
+pub data Customer { bucket: Bucket, next_plan: Plan? = none }
+
+// If this fails, as it may during a debt, it keeps the plan for `admit` to try again.
+pub fn Customer.move_to(edit self, plan: Plan, now_ns: Int) {
+  @next_plan = plan
+  @bucket.switch_mode(plan.mode, now_ns)
+  @bucket.change_limits(plan.limits, now_ns)
+  @next_plan = none
+}
+
+pub fn Customer.admit(edit self, size: Tokens, now_ns: Int) -> Verdict {
+  // A move only fails during a debt, or if the time went back, and then nothing conforms either.
+  if @next_plan is some(plan) {
+    @move_to(plan, now_ns) catch _ {}
+  }
+
+  @bucket.admit(size, now_ns)
+}
+
+fn main() {
+  fast = Limits { rate: 1000, burst: 500, max_packet: 1500 }
+  slow = Limits { rate: 100, burst: 500, max_packet: 600 }
+
+  var busy = Customer { bucket: Bucket.borrowing(fast, 0) }
+  Console.print("{busy.admit(1500, 0)}, with {busy.bucket.balance()} left")
+  busy.move_to(Plan { limits: slow, mode: busy.bucket.mode() }, 0) catch e { Console.print("{e}") }
+  Console.print("{busy.admit(1500, 1_000_000_000)}, at a rate of {busy.bucket.limits.rate}")
+}
+```
+That prints:
+```text
+conforms, with -1000 left
+the debt is more than the new maximum packet until 400000000 ns
+too_large, at a rate of 100
+```
+
+- **Switch before you change the limits.** If a switch to the other mode is accepted, the change at
+  the same time will be too.
+- **The old rate earns until a try succeeds.** To move an idle customer as soon as you can, also try
+  at the refusal's `earliest_ns`.
+- **Save a plan that's waiting** along with the balance, if you may restart before it's in force.
 
 ## Restarting
 A new bucket is full, so making one after a restart would forgive a debt and hand out a burst. Save
@@ -439,6 +492,10 @@ the time.
 - However often you change or switch, the packets that conform in any stretch of time add up to no
   more than the exact balance at its start, plus what each rate earned while in force. If the bucket
   borrows at the end of the stretch, add the maximum packet in force then.
+
+**Changes of plan, made as shown above**
+- Once a move is asked for, a packet only conforms with the new limits and mode in force. Each
+  packet finds the move finished, unless there's still a debt.
 
 **Restarts**
 - `Bucket.with_balance` gives exactly the limits, the mode, the time and the balance that you state,

@@ -4,7 +4,7 @@ pub data Plan { limits: Limits, mode: Mode }
 
 pub data Customer { bucket: Bucket, next_plan: Plan? = none }
 
-// If a debt is in the way, this fails with the time to try again, and keeps the plan for later.
+// If this fails, as it may during a debt, it keeps the plan for `admit` to try again.
 pub fn Customer.move_to(edit self, plan: Plan, now_ns: Int) {
   @next_plan = plan
   @bucket.switch_mode(plan.mode, now_ns)
@@ -13,10 +13,20 @@ pub fn Customer.move_to(edit self, plan: Plan, now_ns: Int) {
 }
 
 pub fn Customer.admit(edit self, size: Tokens, now_ns: Int) -> Verdict {
-  verdict = @bucket.admit(size, now_ns)
+  // A move only fails during a debt, or if the time went back, and then nothing conforms either.
   if @next_plan is some(plan) {
     @move_to(plan, now_ns) catch _ {}
   }
 
-  verdict
+  @bucket.admit(size, now_ns)
+}
+
+fn main() {
+  fast = Limits { rate: 1000, burst: 500, max_packet: 1500 }
+  slow = Limits { rate: 100, burst: 500, max_packet: 600 }
+
+  var busy = Customer { bucket: Bucket.borrowing(fast, 0) }
+  Console.print("{busy.admit(1500, 0)}, with {busy.bucket.balance()} left")
+  busy.move_to(Plan { limits: slow, mode: busy.bucket.mode() }, 0) catch e { Console.print("{e}") }
+  Console.print("{busy.admit(1500, 1_000_000_000)}, at a rate of {busy.bucket.limits.rate}")
 }

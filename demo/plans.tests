@@ -1,8 +1,10 @@
-import token_bucket { Bucket, DebtTooDeep, Limits }
+import token_bucket { Bucket, DebtTooDeep, Limits, Mode, StillInDebt }
 
 const second = 1_000_000_000
 
 const lower = Limits { rate: 100, burst: 500, max_packet: 600 }
+
+fn strict_plan() -> Plan { Plan { limits: lower, mode: Mode.strict() } }
 
 // Returns a customer who owes 1000 tokens at time 0, and repays one in each millisecond.
 fn in_debt() -> Customer {
@@ -18,4 +20,13 @@ test "a busy sender can't put off a lower plan" {
   expect customer.admit(1500, second) == :too_large
   expect customer.bucket.limits == lower and customer.next_plan is none
   expect customer.admit(600, second) == :conforms
+}
+
+test "a busy sender can't put off a strict plan, and gets none of it before the debt is repaid" {
+  var customer = in_debt()
+  expect customer.move_to(strict_plan(), 0) fails StillInDebt { earliest_ns: some(second) }
+  expect customer.admit(1, second - 1) == :too_early
+  expect customer.bucket.may_borrow and customer.bucket.limits.rate == 1000
+  expect customer.admit(1, second) == :too_early
+  expect customer == Customer { bucket: Bucket.with_balance(lower, Mode.strict(), 0, second) }
 }

@@ -36,7 +36,7 @@ is_an_example() {
   return 1
 }
 
-for name in shaper burst restart; do
+for name in shaper burst plans restart; do
   if ! is_an_example "$package/demo/$name.stet"; then
     echo "README.md doesn't show demo/$name.stet as it is."
     exit 1
