@@ -30,3 +30,33 @@ test "a busy sender can't put off a strict plan, and gets none of it before the 
   expect customer.admit(1, second) == :too_early
   expect customer == Customer { bucket: Bucket.with_balance(lower, Mode.strict(), 0, second) }
 }
+
+// Returns a customer who owes 1000 tokens at time 0, and is paused.
+fn paused_in_debt() -> Customer {
+  var customer = in_debt()
+  customer.bucket.change_limits(Limits { ..customer.bucket.limits, rate: 0 }, 0)
+  customer
+}
+
+test "a paused customer repays a debt at a strict plan's rate, and ends on that plan" {
+  var customer = paused_in_debt()
+  for now_ns in [10 * second, 15 * second, 20 * second - 1] {
+    expect customer.move_to(strict_plan(), now_ns) fails StillInDebt {
+      earliest_ns: some(20 * second),
+    }
+
+    for size in [0, 600, 1500] { expect customer.admit(size, now_ns) != :conforms }
+  }
+
+  expect customer.admit(1, 20 * second) == :too_early
+  expect customer == Customer { bucket: Bucket.with_balance(lower, Mode.strict(), 0, 20 * second) }
+}
+
+test "a paused customer can be moved to a lower maximum packet, and still borrow" {
+  var customer = paused_in_debt()
+  plan = Plan { limits: lower, mode: customer.bucket.mode() }
+  expect customer.move_to(plan, 10 * second) fails DebtTooDeep { earliest_ns: some(14 * second) }
+  customer.move_to(plan, 14 * second)
+  expect customer == Customer { bucket: Bucket.with_balance(lower, plan.mode, -600, 14 * second) }
+  expect customer.bucket.earliest_ns(600) == 20 * second
+}
