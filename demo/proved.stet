@@ -166,3 +166,28 @@ pub fn sender_cant_put_off_a_move(
 
   true
 }
+
+// A pause never blocks a move. The new plan's rate repays the debt from when the move is asked for,
+// and the move can be finished exactly when what's left is a debt that the plan allows.
+pub fn paused_debt_is_repaid_at_the_new_rate(
+  start: Customer,
+  plan: Plan,
+  asked_ns: Int,
+  retry_ns: Int,
+) -> ProofOnly<Bool> {
+  require start.bucket.limits.rate == 0, start.bucket.latest_ns <= asked_ns <= retry_ns
+  claim result
+
+  var customer = copy start
+  customer.move_to(plan, asked_ns) catch _ {}
+  customer.move_to(plan, retry_ns) catch _ {}
+
+  // Each amount is multiplied by the other's period, as their parts may differ in size.
+  spec paused = start.bucket.limits
+  spec allowed = if plan.mode.may_borrow { plan.limits.max_packet } else { 0 }
+  spec to_repay = -start.bucket.exact_balance() - paused.parts(allowed)
+  spec earned = plan.limits.rate * (retry_ns - asked_ns)
+  proof_only(
+    is_on(customer, plan) == (to_repay * plan.limits.period_ns <= earned * paused.period_ns)
+  )
+}
