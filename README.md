@@ -331,6 +331,13 @@ pub data Customer { bucket: Bucket, next_plan: Plan? = none }
 // If this fails, as it may during a debt, it keeps the plan for `admit` to try again.
 pub fn Customer.move_to(edit self, plan: Plan, now_ns: Int) {
   @next_plan = plan
+
+  // If the debt would never be repaid, as during a pause, start the new rate now. Keeping the old
+  // maximum packet means that the debt can't stop this change.
+  if @bucket.earliest_ns(0) is none {
+    @bucket.change_limits(Limits { ..plan.limits, max_packet: @bucket.limits.max_packet }, now_ns)
+  }
+
   @bucket.switch_mode(plan.mode, now_ns)
   @bucket.change_limits(plan.limits, now_ns)
   @next_plan = none
@@ -353,6 +360,17 @@ fn main() {
   Console.print("{busy.admit(1500, 0)}, with {busy.bucket.balance()} left")
   busy.move_to(Plan { limits: slow, mode: busy.bucket.mode() }, 0) catch e { Console.print("{e}") }
   Console.print("{busy.admit(1500, 1_000_000_000)}, at a rate of {busy.bucket.limits.rate}")
+
+  var paused = Customer { bucket: Bucket.borrowing(Limits { ..fast, rate: 0 }, 0) }
+  Console.print("{paused.admit(1500, 0)}, with {paused.bucket.balance()} left")
+  for now_ns in [10_000_000_000, 20_000_000_000] {
+    paused.move_to(Plan { limits: slow, mode: Mode.strict() }, now_ns) catch e {
+      Console.print("{e}")
+      continue
+    }
+
+    Console.print("may borrow: {paused.bucket.may_borrow}, with {paused.bucket.balance()} left")
+  }
 }
 ```
 That prints:
@@ -360,12 +378,18 @@ That prints:
 conforms, with -1000 left
 the debt is more than the new maximum packet until 400000000 ns
 too_large, at a rate of 100
+conforms, with -1000 left
+the bucket is in debt, so borrowing can't be turned off until 20000000000 ns
+may borrow: false, with 0 left
 ```
 
-- **Switch before you change the limits.** If a switch to the other mode is accepted, the change at
-  the same time will be too.
-- **The old rate earns until a try succeeds.** To move an idle customer as soon as you can, also try
-  at the refusal's `earliest_ns`.
+- **A pause repays nothing, so give a paused debtor the new rate first,** with the old mode and
+  maximum packet. The debt is then repaid at that rate, and a later try finishes the move. If the
+  new rate is zero too, nothing is repaid, and the move may never finish.
+- **Switch before you set the final limits.** If a switch to the other mode is accepted, the change
+  at the same time will be too.
+- **Unless it's paused, the old rate earns until a try succeeds.** To move an idle customer as soon
+  as you can, also try at the refusal's `earliest_ns`.
 - **Save a plan that's waiting** along with the balance, if you may restart before it's in force.
 
 ## Restarting
@@ -496,6 +520,8 @@ the time.
 **Changes of plan, made as shown above**
 - Once a move is asked for, a packet only conforms with the new limits and mode in force. Each
   packet finds the move finished, unless there's still a debt.
+- A paused bucket's debt is repaid at the new plan's rate, from when the move is asked for. A second
+  try finishes the move exactly when what's left is a debt that the new plan allows.
 
 **Restarts**
 - `Bucket.with_balance` gives exactly the limits, the mode, the time and the balance that you state,

@@ -7,6 +7,13 @@ pub data Customer { bucket: Bucket, next_plan: Plan? = none }
 // If this fails, as it may during a debt, it keeps the plan for `admit` to try again.
 pub fn Customer.move_to(edit self, plan: Plan, now_ns: Int) {
   @next_plan = plan
+
+  // If the debt would never be repaid, as during a pause, start the new rate now. Keeping the old
+  // maximum packet means that the debt can't stop this change.
+  if @bucket.earliest_ns(0) is none {
+    @bucket.change_limits(Limits { ..plan.limits, max_packet: @bucket.limits.max_packet }, now_ns)
+  }
+
   @bucket.switch_mode(plan.mode, now_ns)
   @bucket.change_limits(plan.limits, now_ns)
   @next_plan = none
@@ -29,4 +36,15 @@ fn main() {
   Console.print("{busy.admit(1500, 0)}, with {busy.bucket.balance()} left")
   busy.move_to(Plan { limits: slow, mode: busy.bucket.mode() }, 0) catch e { Console.print("{e}") }
   Console.print("{busy.admit(1500, 1_000_000_000)}, at a rate of {busy.bucket.limits.rate}")
+
+  var paused = Customer { bucket: Bucket.borrowing(Limits { ..fast, rate: 0 }, 0) }
+  Console.print("{paused.admit(1500, 0)}, with {paused.bucket.balance()} left")
+  for now_ns in [10_000_000_000, 20_000_000_000] {
+    paused.move_to(Plan { limits: slow, mode: Mode.strict() }, now_ns) catch e {
+      Console.print("{e}")
+      continue
+    }
+
+    Console.print("may borrow: {paused.bucket.may_borrow}, with {paused.bucket.balance()} left")
+  }
 }

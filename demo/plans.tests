@@ -60,3 +60,20 @@ test "a paused customer can be moved to a lower maximum packet, and still borrow
   expect customer == Customer { bucket: Bucket.with_balance(lower, plan.mode, -600, 14 * second) }
   expect customer.bucket.earliest_ns(600) == 20 * second
 }
+
+test "a debt that would outlast the clock is repaid at the new plan's rate too" {
+  var customer = paused_in_debt()
+  crawl = Limits { ..customer.bucket.limits, rate: 1, period_ns: Int.max_value() }
+  customer.bucket.change_limits(crawl, 0)
+  expect customer.move_to(strict_plan(), 0) fails StillInDebt { earliest_ns: some(10 * second) }
+}
+
+test "a move from one pause to another forgives no debt, and waits for a plan with a rate" {
+  var customer = paused_in_debt()
+  plan = Plan { ..strict_plan(), limits: Limits { ..lower, rate: 0 } }
+  expect customer.move_to(plan, 0) fails StillInDebt { earliest_ns: none }
+  expect customer.admit(0, 60 * second) == :too_early
+  expect customer.move_to(strict_plan(), 60 * second) fails StillInDebt {
+    earliest_ns: some(70 * second),
+  }
+}
