@@ -3,7 +3,7 @@
 
 must be proved
 
-import token_bucket { Bucket, Tokens }
+import token_bucket { Bucket, Limits, Tokens }
 import ./burst { enough_burst }
 import ./plans { Customer, Plan }
 import ./restart { restore, save }
@@ -178,16 +178,45 @@ pub fn paused_debt_is_repaid_at_the_new_rate(
   require start.bucket.limits.rate == 0, start.bucket.latest_ns <= asked_ns <= retry_ns
   claim result
 
+  spec paused = start.bucket.limits
+  spec held = start.bucket.exact_balance()
+  spec allowed = if plan.mode.may_borrow { plan.limits.max_packet } else { 0 }
+  spec earned = plan.limits.rate * (retry_ns - asked_ns)
+
   var customer = copy start
+  prove (start.bucket.earliest_ns(0) is none) == (held < 0)
   customer.move_to(plan, asked_ns) catch _ {}
+  spec carried = customer.bucket.exact_balance()
+  prove customer.bucket.latest_ns == asked_ns
+  prove customer.bucket.limits.rate == plan.limits.rate
+    and customer.bucket.limits.period_ns == plan.limits.period_ns
+    and customer.bucket.limits.burst == plan.limits.burst
+  prove plan.limits.carries_over(carried, held, paused)
   customer.move_to(plan, retry_ns) catch _ {}
+  prove is_on(customer, plan) == (carried + earned >= -plan.limits.parts(allowed))
+  proof rounding_delays_nothing(
+    plan.limits,
+    carried,
+    held,
+    paused,
+    -plan.limits.parts(allowed) - earned,
+  )
 
   // Each amount is multiplied by the other's period, as their parts may differ in size.
-  spec paused = start.bucket.limits
-  spec allowed = if plan.mode.may_borrow { plan.limits.max_packet } else { 0 }
-  spec to_repay = -start.bucket.exact_balance() - paused.parts(allowed)
-  spec earned = plan.limits.rate * (retry_ns - asked_ns)
+  spec to_repay = -held - paused.parts(allowed)
   proof_only(
     is_on(customer, plan) == (to_repay * plan.limits.period_ns <= earned * paused.period_ns)
   )
+}
+
+// Rounding a balance down to a new period doesn't take it below any whole number of the new parts.
+proof fn rounding_delays_nothing(
+  limits: Limits,
+  carried: Int,
+  held: Int,
+  previous: Limits,
+  parts: Int,
+) {
+  require limits.carries_over(carried, held, previous), parts <= 0
+  claim (carried >= parts) == (held * limits.period_ns >= parts * previous.period_ns)
 }
