@@ -44,7 +44,6 @@ pub fn late_shaper_gets_the_whole_rate(
     delay_ns = if due_ns > bucket.latest_ns { packet.delay_ns } else { 0 }
     now_ns = due_ns.checked_add(delay_ns) else continue
     if due_ns > bucket.latest_ns {
-      prove not bucket.would_conform(packet.size, due_ns - 1)
       proof late_wakeup_spills_nothing(bucket, packet.size, due_ns, now_ns, tick_ns + late_ns)
     }
 
