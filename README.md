@@ -114,16 +114,17 @@ Screen is Link {
 fn main() {
   paused = Limits { rate: 0, burst: 2000, max_packet: 1500 }
   with Link = Screen {}, Throttle = Bucket(paused, FineClock.nanos()) {
+    for size in [1500, 9000] {
+      if not send(size) { Console.print("dropped {size}") }
+    }
+
+    // Only 500 tokens are left, so this packet waits until the other task ends the pause.
     _ = tasks.all(
-      () => {
-        for size in [1500, 9000, 1000] {
-          if not send(size) { Console.print("dropped {size}") }
-        }
-      },
+      () => send(1000),
       () => {
         _ = tasks.sleep(50ms)
+        Console.print("resuming")
         change_limits(Limits { ..paused, rate: 100_000 })
-        Console.print("resumed")
       },
     )
   }
@@ -133,7 +134,7 @@ That prints:
 ```text
 sent 1500
 dropped 9000
-resumed
+resuming
 sent 1000
 ```
 
@@ -283,9 +284,8 @@ fn main() {
   bucket.switch_mode(borrowing, 100_000_000)
 
   // An earliest time from before the switch is out of date, so ask again.
-  if bucket.earliest_ns(1500) is some(time_ns) {
-    Console.print("{bucket.admit(1500, time_ns)} at {time_ns} ns, with {bucket.balance()} left")
-  }
+  if bucket.earliest_ns(1500) is some(time_ns) { Console.print("next at {time_ns} ns") }
+  Console.print("{bucket.admit(1500, 100_000_000)}, with {bucket.balance()} left")
 
   for now_ns in [500_000_000, 1_000_000_000] {
     bucket.switch_mode(Mode.strict(), now_ns) catch StillInDebt(e) {
@@ -300,7 +300,8 @@ fn main() {
 That prints:
 ```text
 conforms, with 500 left
-conforms at 100000000 ns, with -900 left
+next at 100000000 ns
+conforms, with -900 left
 try again at 1000000000 ns
 may borrow: false, with 0 left
 ```

@@ -50,16 +50,17 @@ Screen is Link {
 fn main() {
   paused = Limits { rate: 0, burst: 2000, max_packet: 1500 }
   with Link = Screen {}, Throttle = Bucket(paused, FineClock.nanos()) {
+    for size in [1500, 9000] {
+      if not send(size) { Console.print("dropped {size}") }
+    }
+
+    // Only 500 tokens are left, so this packet waits until the other task ends the pause.
     _ = tasks.all(
-      () => {
-        for size in [1500, 9000, 1000] {
-          if not send(size) { Console.print("dropped {size}") }
-        }
-      },
+      () => send(1000),
       () => {
         _ = tasks.sleep(50ms)
+        Console.print("resuming")
         change_limits(Limits { ..paused, rate: 100_000 })
-        Console.print("resumed")
       },
     )
   }
