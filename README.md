@@ -28,7 +28,7 @@ held or dropped
 sent, with 0 left
 ```
 demo/main.stet has a meter and a shaper in both modes. Build it with
-`stet build demo/main.stet -o tmp/demo`.
+`stet build demo/main.stet -o tmp/demo`. The longer examples below are in demo/ too.
 
 | Call | What it does |
 |-|-|
@@ -436,8 +436,9 @@ next at 1000000000 ns
 
 - **The balance is in whole tokens, so the fraction of a token is lost.** `balance()` rounds down,
   and a debt away from zero. At three tokens a day, a restart can cost eight hours of earning.
-- **Save after the last packet.** Whatever conforms after a save is forgotten, so if a crash mustn't
-  gain anything, save between admitting each packet and sending it.
+- **Save after the last packet,** since whatever conforms after a save is forgotten. If a crash may
+  have lost some, only the lowest balance is sure to gain nothing. That's 0, or minus the maximum
+  packet if the bucket borrows.
 - **The bucket earns from the time that you state.** With the current time, it earns nothing for the
   time that you were down. To count that, as for a daily quota, subtract it from the current time.
   Never state a time from before the save, since that stretch would be paid twice, or one that was
@@ -448,8 +449,7 @@ next at 1000000000 ns
   limits and the mode that you saved, and change them afterward.
 - **This is also the way back from a time far in the future.** Start again at the current time, with
   `bucket.limits` and `bucket.mode()`. The bad time has filled the bucket and repaid any debt, so
-  don't go by its `balance()`. Unless you know the true one, start from 0, or from minus the maximum
-  packet if it borrows.
+  don't go by its `balance()`. Unless you know the true one, start from the lowest.
 
 ## Forbidding borrowing
 To forbid borrowing in all of your project, and in the libraries that it uses, add this block to
@@ -504,8 +504,8 @@ the time.
   within one tick and one late wakeup of when the rate has paid for them all. That's if it only
   loses time when it has to wait, and then less than a tick plus the lateness that you gave.
 - With that burst, a meter that starts full refuses nothing of a stream in which each packet is
-  within the maximum, and comes once the rate has paid for the one before, although its clock is up
-  to a tick behind.
+  within the maximum, and comes once the rate has paid for the one before. That's if its clock is
+  always less than a tick behind.
 
 **Changes of limits, and switches of mode**
 - A change carries over the exact balance, less only the cut to the new burst and the rounding to a
@@ -519,8 +519,8 @@ the time.
   borrows at the end of the stretch, add the maximum packet in force then.
 
 **Changes of plan, made as shown above**
-- Once a move is asked for, a packet only conforms with the new limits and mode in force. Each
-  packet finds the move finished, unless there's still a debt.
+- Once a move is asked for, no packet above the new maximum conforms. After any packet whose time
+  hasn't gone back, the move is finished, unless that packet was refused and there's still a debt.
 - A paused bucket's debt is repaid at the new plan's rate, from when the move is asked for. A second
   try finishes the move exactly when what's left is a debt that the new plan allows.
 
@@ -532,7 +532,7 @@ the time.
 - The bound on traffic across changes and switches also holds across any number of restarts, if each
   is from the latest `balance()`, with the same limits and mode, at `latest_ns` or later.
 
-**Failures**
+**Failures of the package's own calls**
 - `admit`, `refill`, `change_limits` and `switch_mode` fail with `TimeWentBack` exactly when the time
   goes back, whatever the debt. It holds the two times.
 - Otherwise a change fails exactly when the debt is more than the new maximum packet, and a switch
@@ -564,6 +564,8 @@ works, is only tested.
 - That the shaper above admits each packet at the time when it leaves, so that the bounds on traffic
   hold for the link whatever the stalls, and that limits can change while it waits
   (demo/shaper.tests).
+- That the first packet after a debt is judged wholly by the new plan, and that a debt that would
+  outlast the clock is treated as a paused one (demo/plans.tests).
 - That `enough_burst` gives a burst for ordinary limits, and not a needlessly large one
   (demo/burst.tests).
 - That the examples above print what they say, and that those in demo/ are the same code
