@@ -1,3 +1,6 @@
+// Offers packets to buckets of both modes, and asks for earliest times, as an importer would.
+import token_bucket { Bucket, Limits, TimeWentBack }
+
 const second = 1_000_000_000
 
 // One token is earned in each millisecond.
