@@ -1,9 +1,10 @@
 import token_bucket { Bucket, Limits, Mode }
+import /test/helpers { borrowing, mode_that, most }
 
 // Returns a full bucket for packets of 1500, with the burst that the README gives.
 fn advised(rate: Int, may_borrow: Bool, tick_ns: Int, late_ns: Int) -> Bucket {
   limits = Limits { rate, burst: 0, max_packet: 1500 }
-  mode = if may_borrow { Bucket.borrowing(limits, 0).mode() } else { Mode.strict() }
+  mode = mode_that(may_borrow)
   burst = enough_burst(limits, mode, tick_ns, late_ns) else panic("these numbers are small")
   var bucket = Bucket(Limits { ..limits, burst }, 0)
   bucket.switch_mode(mode, 0)
@@ -25,8 +26,8 @@ test "a shaper that always wakes 50 microseconds late gets the whole rate" {
 test "the burst goes by the period, is rounded up, and is none if it's too large for an Int" {
   slow = Limits { rate: 3, period_ns: 10, burst: 0, max_packet: 5 }
   expect enough_burst(slow, Mode.strict(), tick_ns: 4, late_ns: 3) == 8
-  expect enough_burst(slow, Bucket.borrowing(slow, 0).mode(), tick_ns: 4, late_ns: 3) == 3
-  fastest = Limits { ..slow, rate: Int.max_value() }
+  expect enough_burst(slow, borrowing(), tick_ns: 4, late_ns: 3) == 3
+  fastest = Limits { ..slow, rate: most }
   expect enough_burst(fastest, Mode.strict(), tick_ns: each(10, 11), late_ns: 0) is none
 }
 

@@ -1,20 +1,12 @@
 import token_bucket { Bucket, DebtTooDeep, Limits, Mode, StillInDebt }
-
-const second = 1_000_000_000
+import /test/helpers { in_debt, most, second }
 
 const lower = Limits { rate: 100, burst: 500, max_packet: 600 }
 
 fn strict_plan() -> Plan { Plan { limits: lower, mode: Mode.strict() } }
 
-// Returns a customer who owes 1000 tokens at time 0, and repays one in each millisecond.
-fn in_debt() -> Customer {
-  var bucket = Bucket.borrowing(Limits { rate: 1000, burst: 500, max_packet: 1500 }, 0)
-  expect bucket.admit(1500, 0) == :conforms
-  Customer { bucket }
-}
-
 test "a busy sender can't put off a lower plan" {
-  var customer = in_debt()
+  var customer = Customer { bucket: in_debt() }
   plan = Plan { limits: lower, mode: customer.bucket.mode() }
   expect customer.move_to(plan, 0) fails DebtTooDeep { earliest_ns: some(400_000_000) }
   expect customer.admit(1500, second) == :too_large
@@ -23,7 +15,7 @@ test "a busy sender can't put off a lower plan" {
 }
 
 test "a busy sender can't put off a strict plan, and gets none of it before the debt is repaid" {
-  var customer = in_debt()
+  var customer = Customer { bucket: in_debt() }
   expect customer.move_to(strict_plan(), 0) fails StillInDebt { earliest_ns: some(second) }
   expect customer.admit(1, second - 1) == :too_early
   expect customer.bucket.may_borrow and customer.bucket.limits.rate == 1000
@@ -33,7 +25,7 @@ test "a busy sender can't put off a strict plan, and gets none of it before the 
 
 // Returns a customer who owes 1000 tokens at time 0, and is paused.
 fn paused_in_debt() -> Customer {
-  var customer = in_debt()
+  var customer = Customer { bucket: in_debt() }
   customer.bucket.change_limits(Limits { ..customer.bucket.limits, rate: 0 }, 0)
   customer
 }
@@ -63,7 +55,7 @@ test "a paused customer can be moved to a lower maximum packet, and still borrow
 
 test "a debt that would outlast the clock is repaid at the new plan's rate too" {
   var customer = paused_in_debt()
-  crawl = Limits { ..customer.bucket.limits, rate: 1, period_ns: Int.max_value() }
+  crawl = Limits { ..customer.bucket.limits, rate: 1, period_ns: most }
   customer.bucket.change_limits(crawl, 0)
   expect customer.move_to(strict_plan(), 0) fails StillInDebt { earliest_ns: some(10 * second) }
 }

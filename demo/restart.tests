@@ -1,10 +1,8 @@
 import token_bucket { Bucket, Limits }
-
-const second = 1_000_000_000
-const hour = 3600 * second
+import /test/helpers { hour, narrow_link, second }
 
 test "a debt is still owed after a restart" {
-  var before = Bucket.borrowing(Limits { rate: 1000, burst: 500, max_packet: 1500 }, hour)
+  var before = Bucket.borrowing(narrow_link, hour)
   expect before.admit(1500, hour) == :conforms
   var bucket = restore(save(edit before, hour), 0)
   expect bucket.admit(1500, 0) == :too_early

@@ -1,10 +1,7 @@
 import sim
 import tasks
 import token_bucket { Bucket, Limits, Tokens }
-
-const millisecond = 1_000_000
-
-const link = Limits { rate: 1000, burst: 2000, max_packet: 1500 }
+import /test/helpers { link, millisecond }
 
 // The link is blocked for these milliseconds, which count from when it was opened.
 data Stall { from_ms: Int, until_ms: Int }

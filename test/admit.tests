@@ -1,23 +1,9 @@
 // Offers packets to buckets of both modes, and asks for earliest times, as an importer would.
 import token_bucket { Bucket, Limits, TimeWentBack }
-
-const second = 1_000_000_000
-
-// One token is earned in each millisecond.
-const link = Limits { rate: 1000, burst: 3000, max_packet: 1500 }
-
-// Returns a strict bucket that's empty at time 0.
-fn drained(limits: Limits) -> Bucket {
-  var bucket = Bucket(limits, 0)
-  while bucket.balance() > 0 {
-    _ = bucket.admit(min(bucket.balance(), limits.max_packet), 0)
-  }
-
-  bucket
-}
+import ./helpers { drained, hour, largest_limits, most, narrow_link, second, wide_link }
 
 test "a new bucket lets one burst through at once, and no more" {
-  var bucket = Bucket(link, 0)
+  var bucket = Bucket(wide_link, 0)
   expect bucket.balance() == 3000
   expect bucket.admit(1500, 0) == :conforms
   expect bucket.admit(1500, 0) == :conforms
@@ -26,7 +12,7 @@ test "a new bucket lets one burst through at once, and no more" {
 }
 
 test "a packet conforms from the nanosecond at which the bucket holds its size" {
-  var bucket = drained(Limits { ..link, rate: 3 })
+  var bucket = drained(Limits { ..wide_link, rate: 3 })
   expect bucket.admit(1, 333_333_333) == :too_early
   expect bucket.admit(1, 333_333_334) == :conforms
   expect bucket.admit(1, 666_666_666) == :too_early
@@ -36,25 +22,25 @@ test "a packet conforms from the nanosecond at which the bucket holds its size" 
 }
 
 test "a packet that's refused costs nothing" {
-  var bucket = drained(link)
+  var bucket = drained(wide_link)
   expect bucket.admit(1001, second) == :too_early
   expect bucket.admit(1501, second) == :too_large
   expect bucket.admit(1000, second) == :conforms
 }
 
 test "a packet above the burst is too large, even if it's within the maximum" {
-  var bucket = Bucket(Limits { ..link, burst: 1000 }, 0)
+  var bucket = Bucket(Limits { ..wide_link, burst: 1000 }, 0)
   expect bucket.admit(1001, 0) == :too_large
   expect bucket.admit(1000, 0) == :conforms
 }
 
 test "an empty packet conforms in an empty bucket" {
-  var bucket = drained(link)
+  var bucket = drained(wide_link)
   expect bucket.admit(0, 0) == :conforms
 }
 
 test "refills that are each less than a token add up exactly" {
-  var bucket = drained(Limits { ..link, rate: 7, period_ns: 1000 })
+  var bucket = drained(Limits { ..wide_link, rate: 7, period_ns: 1000 })
   for now in 1..=9999 { bucket.refill(now) }
   expect bucket.balance() == 69
   bucket.refill(10_000)
@@ -69,12 +55,12 @@ test "a full bucket saves up nothing, not even part of a token" {
 }
 
 test "a rate of zero never refills" {
-  var bucket = drained(Limits { ..link, rate: 0 })
-  expect bucket.admit(1, Int.max_value()) == :too_early
+  var bucket = drained(Limits { ..wide_link, rate: 0 })
+  expect bucket.admit(1, most) == :too_early
 }
 
 test "a time that goes back fails, and changes nothing" {
-  var bucket = Bucket(link, 5)
+  var bucket = Bucket(wide_link, 5)
   expect bucket.admit(1501, 10) == :too_large
   before = bucket
   expect bucket.admit(1, 9) fails TimeWentBack { given_ns: 9, latest_ns: 10 }
@@ -86,9 +72,7 @@ test "a time that goes back fails, and changes nothing" {
 expect "{TimeWentBack { given_ns: 9, latest_ns: 10 }}" == "the time went back from 10 ns to 9 ns"
 
 test "the largest limits work across the longest interval" {
-  most = Int.max_value()
-  limits = Limits { rate: most, burst: most, max_packet: most, period_ns: most }
-  var bucket = Bucket(limits, Int.min_value())
+  var bucket = Bucket(largest_limits, Int.min_value())
   expect bucket.admit(most, Int.min_value()) == :conforms
   expect bucket.admit(2, Int.min_value() + 1) == :too_early
   expect bucket.balance() == 1
@@ -97,14 +81,14 @@ test "the largest limits work across the longest interval" {
 }
 
 test "a borrowing bucket lets a packet through on credit" {
-  var bucket = Bucket.borrowing(link, 0)
+  var bucket = Bucket.borrowing(wide_link, 0)
   for size in [1500, 1400, 1500] { expect bucket.admit(size, 0) == :conforms }
   expect bucket.balance() == -1400
 }
 
 test "nothing conforms until the last nanosecond of the debt is repaid" {
   size = each(0, 1, 1500)
-  var bucket = Bucket.borrowing(Limits { ..link, burst: 500 }, 0)
+  var bucket = Bucket.borrowing(narrow_link, 0)
   expect bucket.admit(1500, 0) == :conforms
   expect bucket.admit(size, second - 1) == :too_early
   expect bucket.balance() == -1
@@ -113,15 +97,13 @@ test "nothing conforms until the last nanosecond of the debt is repaid" {
 }
 
 test "borrowing doesn't let through more than a maximum packet" {
-  var bucket = Bucket.borrowing(link, 0)
+  var bucket = Bucket.borrowing(wide_link, 0)
   expect bucket.admit(1501, 0) == :too_large
   expect bucket.balance() == 3000
 }
 
 test "the deepest debt that the types allow is kept exactly" {
-  most = Int.max_value()
-  limits = Limits { rate: 1, burst: most, max_packet: most, period_ns: most }
-  var bucket = Bucket.borrowing(limits, 0)
+  var bucket = Bucket.borrowing(Limits { ..largest_limits, rate: 1 }, 0)
   expect bucket.admit(most, 0) == :conforms
   expect bucket.admit(most, 0) == :conforms
   expect bucket.admit(0, most - 1) == :too_early
@@ -131,26 +113,26 @@ test "the deepest debt that the types allow is kept exactly" {
 }
 
 test "a strict bucket's earliest time is when it will hold the packet" {
-  expect Bucket(link, 7).earliest_ns(1500) == 7
-  expect drained(link).earliest_ns(1500) == 1_500_000_000
-  expect drained(Limits { ..link, rate: 3 }).earliest_ns(1) == 333_333_334
+  expect Bucket(wide_link, 7).earliest_ns(1500) == 7
+  expect drained(wide_link).earliest_ns(1500) == 1_500_000_000
+  expect drained(Limits { ..wide_link, rate: 3 }).earliest_ns(1) == 333_333_334
 }
 
 test "a borrowing bucket's earliest time is when its debt is repaid, whatever the packet" {
-  var bucket = Bucket.borrowing(Limits { ..link, burst: 500 }, 0)
+  var bucket = Bucket.borrowing(narrow_link, 0)
   expect bucket.admit(1500, 0) == :conforms
   expect bucket.earliest_ns(each(0, 1, 1500)) == second
 }
 
 test "a packet that can never conform has no earliest time" {
-  expect Bucket(link, 0).earliest_ns(1501) is none
-  expect drained(Limits { ..link, rate: 0 }).earliest_ns(1) is none
-  expect drained(Limits { ..link, rate: 0 }).earliest_ns(0) == 0
+  expect Bucket(wide_link, 0).earliest_ns(1501) is none
+  expect drained(Limits { ..wide_link, rate: 0 }).earliest_ns(1) is none
+  expect drained(Limits { ..wide_link, rate: 0 }).earliest_ns(0) == 0
 }
 
 test "there's no earliest time beyond the end of the clock" {
-  bucket = drained(Limits { ..link, rate: 1, period_ns: Int.max_value() })
-  expect bucket.earliest_ns(1) == Int.max_value()
+  bucket = drained(Limits { ..wide_link, rate: 1, period_ns: most })
+  expect bucket.earliest_ns(1) == most
   expect bucket.earliest_ns(each(2, 3, 1500)) is none
 }
 
@@ -179,8 +161,8 @@ test "with no room to spare, packets are evenly spaced, and each gap is rounded 
 }
 
 test "after an idle hour the earliest time is in the past, but a shaper sends just one burst" {
-  arrival_ns = 3600 * second
-  var bucket = Bucket(link, 0), now_ns = arrival_ns
+  arrival_ns = hour
+  var bucket = Bucket(wide_link, 0), now_ns = arrival_ns
   expect bucket.earliest_ns(1000) == 0
   for delay in [0, 0, 0, second, 2 * second] {
     now_ns = max(now_ns, bucket.earliest_ns(1000) else panic("the rate isn't zero"))
@@ -190,17 +172,17 @@ test "after an idle hour the earliest time is in the past, but a shaper sends ju
 }
 
 test "one time far in the future stops the refills, even if its packet is refused" {
-  var bucket = drained(link)
-  expect bucket.admit(9000, Int.max_value()) == :too_large
+  var bucket = drained(wide_link)
+  expect bucket.admit(9000, most) == :too_large
   expect bucket.admit(1, 60 * second) fails TimeWentBack { .. }
 
   // Packets that are judged as stragglers get one burst, and then nothing.
   for size in [1500, 1500] { expect bucket.admit(size, bucket.latest_ns) == :conforms }
-  expect bucket.admit(1, max(3600 * second, bucket.latest_ns)) == :too_early
+  expect bucket.admit(1, max(hour, bucket.latest_ns)) == :too_early
 }
 
 test "small packets can keep a large one out of a strict bucket" {
-  var bucket = drained(link)
+  var bucket = drained(wide_link)
   for seconds in 1..=100 {
     expect bucket.admit(1500, seconds * second) == :too_early
     expect bucket.admit(1000, seconds * second) == :conforms

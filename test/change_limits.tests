@@ -1,24 +1,10 @@
 // Changes the limits of buckets that are in use, as an importer would.
 import token_bucket { Bucket, DebtTooDeep, Limits, TimeWentBack }
-
-const millisecond = 1_000_000
-const second = 1_000_000_000
-const most = Int.max_value()
-
-const link = Limits { rate: 1000, burst: 2000, max_packet: 1500 }
-const narrow_link = Limits { ..link, burst: 500 }
-
-// Returns a borrowing bucket that owes 1000 tokens at time 0, and repays one in each millisecond.
-fn in_debt() -> Bucket {
-  var bucket = Bucket.borrowing(narrow_link, 0)
-  expect bucket.admit(1500, 0) == :conforms
-  bucket
-}
+import ./helpers { hour, in_debt, largest_limits, link, millisecond, most, narrow_link, second }
 
 // Returns a borrowing bucket that's as far from full as the types allow, at the given time.
 fn in_deepest_debt(rate: Int, now_ns: Int) -> Bucket {
-  limits = Limits { rate, period_ns: most, burst: most, max_packet: most }
-  var bucket = Bucket.borrowing(limits, now_ns)
+  var bucket = Bucket.borrowing(Limits { ..largest_limits, rate }, now_ns)
   for _ in 0..2 { expect bucket.admit(most, now_ns) == :conforms }
   bucket
 }
@@ -110,17 +96,17 @@ test "a pause repays no debt, so a change that's refused during one has no time"
   var bucket = in_debt()
   bucket.change_limits(Limits { ..narrow_link, rate: 0 }, 0)
   smaller = Limits { ..narrow_link, max_packet: 600 }
-  expect bucket.change_limits(smaller, 3600 * second) fails DebtTooDeep { earliest_ns: none }
-  bucket.change_limits(narrow_link, 3600 * second)
+  expect bucket.change_limits(smaller, hour) fails DebtTooDeep { earliest_ns: none }
+  bucket.change_limits(narrow_link, hour)
   expect bucket.balance() == -1000
-  expect bucket.earliest_ns(1) == 3601 * second
+  expect bucket.earliest_ns(1) == hour + second
 }
 
 test "what's held can be spent during a pause, which earns nothing" {
   var bucket = Bucket(link, 0)
   bucket.change_limits(Limits { ..link, rate: 0 }, 0)
   expect bucket.admit(1500, second) == :conforms
-  bucket.change_limits(link, 3600 * second)
+  bucket.change_limits(link, hour)
   expect bucket.balance() == 500
 }
 

@@ -1,6 +1,7 @@
 // Compares the package with a slow bucket that's written from the spec's words. The model keeps
 // whole tokens and a fraction, and lives through every nanosecond.
-import token_bucket { BalanceTooLow, Bucket, DebtTooDeep, Limits, Mode, StillInDebt }
+import token_bucket { BalanceTooLow, Bucket, DebtTooDeep, Limits, StillInDebt }
+import ./helpers { mode_that }
 
 type Model { limits: Limits, may_borrow: Bool, tokens: Int, fraction: Int = 0, now: Int }
 
@@ -76,10 +77,6 @@ type Step =
   | switch(Bool)
   | start(Bool, Balance)
 
-fn mode_that(lends: Bool, limits: Limits) -> Mode {
-  if lends { Bucket.borrowing(limits, 0).mode() } else { Mode.strict() }
-}
-
 test "a bucket agrees with the model" (
   rate: Small,
   burst: Small,
@@ -126,7 +123,7 @@ test "a bucket agrees with the model" (
         model.change(wanted)
       }
       :switch(lends) => {
-        mode = mode_that(lends, limits)
+        mode = mode_that(lends)
         if not lends and model.owes_more_than(0) {
           before = bucket
           first = model.first_owing_at_most(0)
@@ -139,7 +136,7 @@ test "a bucket agrees with the model" (
         model.may_borrow = lends
       }
       :start(lends, tokens) => {
-        mode = mode_that(lends, limits)
+        mode = mode_that(lends)
         if tokens < 0 and (not lends or -tokens > model.limits.max_packet) {
           expect Bucket.with_balance(model.limits, mode, tokens, model.now) fails BalanceTooLow {
             ..,

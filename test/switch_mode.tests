@@ -1,20 +1,7 @@
 // Turns borrowing on and off in buckets that are in use, as an importer would.
 import token_bucket { Bucket, Limits, Mode, StillInDebt, TimeWentBack }
-
-const millisecond = 1_000_000
-const second = 1_000_000_000
-const most = Int.max_value()
-
-const link = Limits { rate: 1000, burst: 2000, max_packet: 1500 }
-const narrow_link = Limits { ..link, burst: 500 }
-
-fn borrowing() -> Mode { Bucket.borrowing(link, 0).mode() }
-
-// Returns a borrowing bucket that owes 1000 tokens at time 0, and repays one in each millisecond.
-fn in_debt() -> Bucket {
-  var bucket = Bucket.borrowing(narrow_link, 0)
-  expect bucket.admit(1500, 0) == :conforms
-  bucket
+import ./helpers {
+  borrowing, in_debt, largest_limits, link, millisecond, most, narrow_link, second,
 }
 
 test "a packet that was too early conforms on credit once borrowing is on" {
@@ -146,13 +133,12 @@ test "a refusal has no time during a pause, or beyond the end of the clock" {
 }
 
 test "the largest limits can be switched across the longest interval" {
-  limits = Limits { rate: most, period_ns: most, burst: most, max_packet: most }
-  var bucket = Bucket(limits, Int.min_value())
+  var bucket = Bucket(largest_limits, Int.min_value())
   bucket.switch_mode(borrowing(), Int.min_value())
   for _ in 0..2 { expect bucket.admit(most, Int.min_value()) == :conforms }
   expect bucket.switch_mode(Mode.strict(), -2) fails StillInDebt { earliest_ns: some(-1) }
   bucket.switch_mode(Mode.strict(), most)
-  expect bucket == Bucket(limits, most)
+  expect bucket == Bucket(largest_limits, most)
 }
 
 test "a customer who moves ten times a second gets only one burst and one loan" {

@@ -1,15 +1,9 @@
 // Starts buckets from a stated balance, as an importer would.
-import token_bucket { BalanceTooLow, Bucket, Limits, Mode, TimeWentBack }
-
-const second = 1_000_000_000
-const most = Int.max_value()
-
-const link = Limits { rate: 1000, burst: 2000, max_packet: 1500 }
-
-fn borrowing() -> Mode { Bucket.borrowing(link, 0).mode() }
+import token_bucket { BalanceTooLow, Bucket, Mode, TimeWentBack }
+import ./helpers { borrowing, largest_limits, link, most, narrow_link, second }
 
 test "a bucket that starts in debt repays it first" {
-  var bucket = Bucket.with_balance(Limits { ..link, burst: 500 }, borrowing(), -1000, 0)
+  var bucket = Bucket.with_balance(narrow_link, borrowing(), -1000, 0)
   expect bucket.admit(1500, 0) == :too_early
   expect bucket.earliest_ns(1500) == second
   expect bucket.admit(1500, second) == :conforms
@@ -52,8 +46,7 @@ test "a borrowing bucket can't start with a debt of more than one maximum packet
 }
 
 test "a bucket can start as far from full as the types allow" {
-  limits = Limits { rate: most, period_ns: most, burst: most, max_packet: most }
-  var bucket = Bucket.with_balance(limits, borrowing(), -most, Int.min_value())
+  var bucket = Bucket.with_balance(largest_limits, borrowing(), -most, Int.min_value())
   expect bucket.balance() == -most
   expect bucket.earliest_ns(0) == -1
   bucket.refill(most)
