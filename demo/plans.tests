@@ -1,9 +1,19 @@
 import token_bucket { Bucket, DebtTooDeep, Limits, Mode, StillInDebt }
-import /test/helpers { in_debt, most, second }
+import /test/helpers { borrowing, in_debt, link, millisecond, most, narrow_link, second }
 
 const lower = Limits { rate: 100, burst: 500, max_packet: 600 }
 
 fn strict_plan() -> Plan { Plan { limits: lower, mode: Mode.strict() } }
+
+test "a customer who owes nothing moves to a borrowing plan at once" {
+  var customer = Customer { bucket: Bucket(link, 0) }
+  expect customer.admit(1500, 0) == :conforms
+  customer.move_to(Plan { limits: lower, mode: borrowing() }, 100 * millisecond)
+  expect customer.next_plan is none and customer.bucket.balance() == 500
+  expect customer.admit(600, 100 * millisecond) == :conforms
+  expect customer.bucket.balance() == -100
+  expect customer.bucket.earliest_ns(600) == 1100 * millisecond
+}
 
 test "a busy sender can't put off a lower plan" {
   var customer = Customer { bucket: in_debt() }
@@ -21,6 +31,17 @@ test "a busy sender can't put off a strict plan, and gets none of it before the 
   expect customer.bucket.may_borrow and customer.bucket.limits.rate == 1000
   expect customer.admit(1, second) == :too_early
   expect customer == Customer { bucket: Bucket.with_balance(lower, Mode.strict(), 0, second) }
+}
+
+test "a later move replaces one that's waiting" {
+  var customer = Customer { bucket: in_debt() }
+  strict = Plan { limits: narrow_link, mode: Mode.strict() }
+  expect customer.move_to(strict, 0) fails StillInDebt { earliest_ns: some(second) }
+  faster = Plan { limits: Limits { ..narrow_link, rate: 2000 }, mode: borrowing() }
+  customer.move_to(faster, 100 * millisecond)
+  expect customer.admit(1500, 549_999_999) == :too_early
+  expect customer.admit(1500, 550 * millisecond) == :conforms
+  expect customer.bucket.balance() == -1500 and customer.bucket.may_borrow
 }
 
 // Returns a customer who owes 1000 tokens at time 0, and is paused.

@@ -1,6 +1,6 @@
 // Offers packets to buckets of both modes, and asks for earliest times, as an importer would.
 import token_bucket { Bucket, Limits, TimeWentBack }
-import ./helpers { drained, hour, largest_limits, most, narrow_link, second, wide_link }
+import ./helpers { drained, hour, largest_limits, link, most, narrow_link, second, wide_link }
 
 test "a new bucket lets one burst through at once, and no more" {
   var bucket = Bucket(wide_link, 0)
@@ -100,6 +100,20 @@ test "borrowing doesn't let through more than a maximum packet" {
   var bucket = Bucket.borrowing(wide_link, 0)
   expect bucket.admit(1501, 0) == :too_large
   expect bucket.balance() == 3000
+}
+
+test "a rate and a burst of zero still lend one packet" {
+  var bucket = Bucket.borrowing(Limits { ..link, rate: 0, burst: 0 }, 0)
+  expect bucket.admit(1500, 0) == :conforms
+  expect bucket.balance() == -1500
+  expect bucket.admit(0, hour) == :too_early
+  expect bucket.earliest_ns(0) is none
+}
+
+test "a maximum packet of zero lets only empty packets through, even with borrowing" {
+  var bucket = Bucket.borrowing(Limits { ..link, max_packet: 0 }, 0)
+  expect bucket.admit(0, 0) == :conforms
+  expect bucket.admit(1, 0) == :too_large
 }
 
 test "the deepest debt that the types allow is kept exactly" {

@@ -1,6 +1,10 @@
 // Changes the limits of buckets that are in use, as an importer would.
 import token_bucket { Bucket, DebtTooDeep, Limits, TimeWentBack }
-import ./helpers { hour, in_debt, largest_limits, link, millisecond, most, narrow_link, second }
+import ./helpers {
+  drained, hour, in_debt, largest_limits, link, millisecond, most, narrow_link, second,
+}
+
+const three_a_minute = Limits { rate: 3, period_ns: 60 * second, burst: 3, max_packet: 1 }
 
 // Returns a borrowing bucket that's as far from full as the types allow, at the given time.
 fn in_deepest_debt(rate: Int, now_ns: Int) -> Bucket {
@@ -128,6 +132,21 @@ test "a different period rounds the balance down" {
   expect bucket.earliest_ns(1) == 3
   bucket.change_limits(limits, 2)
   expect bucket.earliest_ns(1) == 4
+}
+
+test "a change that leaves out the period goes back to one second" {
+  var bucket = drained(three_a_minute)
+  expect bucket.earliest_ns(1) == 20 * second
+  bucket.change_limits(Limits { rate: 3, burst: 5, max_packet: 1 }, 0)
+  expect bucket.earliest_ns(1) == 333_333_334
+}
+
+test "a pause with a short period loses the fraction, and one with the same period keeps it" {
+  (period_ns, next_ns) = each((1, 39 * second), (60 * second, 20 * second))
+  var bucket = drained(three_a_minute)
+  bucket.change_limits(Limits { ..three_a_minute, rate: 0, period_ns }, 19 * second)
+  bucket.change_limits(three_a_minute, 19 * second)
+  expect bucket.earliest_ns(1) == next_ns
 }
 
 test "the deepest debt is rounded away from zero" {

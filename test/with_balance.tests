@@ -1,5 +1,5 @@
 // Starts buckets from a stated balance, as an importer would.
-import token_bucket { BalanceTooLow, Bucket, Mode, TimeWentBack }
+import token_bucket { BalanceTooLow, Bucket, DebtTooDeep, Limits, Mode, StillInDebt, TimeWentBack }
 import ./helpers { borrowing, largest_limits, link, most, narrow_link, second }
 
 test "a bucket that starts in debt repays it first" {
@@ -42,6 +42,26 @@ test "a borrowing bucket can't start with a debt of more than one maximum packet
   expect Bucket.with_balance(link, borrowing(), given, 0) fails BalanceTooLow {
     given,
     lowest: -1500,
+  }
+}
+
+test "a borrowing bucket with a maximum packet of zero can't start in debt" {
+  closed = Limits { ..link, max_packet: 0 }
+  expect Bucket.with_balance(closed, borrowing(), -1, 0) fails BalanceTooLow {
+    given: -1,
+    lowest: 0,
+  }
+}
+
+test "a debt that a bucket starts with holds up a switch and a change, even at a negative time" {
+  start_ns = -5 * second
+  var bucket = Bucket.with_balance(link, borrowing(), -1500, start_ns)
+  expect bucket.switch_mode(Mode.strict(), start_ns) fails StillInDebt {
+    earliest_ns: some(-3_500_000_000),
+  }
+
+  expect bucket.change_limits(Limits { ..link, max_packet: 600 }, start_ns) fails DebtTooDeep {
+    earliest_ns: some(-4_100_000_000),
   }
 }
 
