@@ -24,26 +24,17 @@ fn Model.accepts(self, size: Int) -> Bool {
   @may_borrow or @tokens >= size
 }
 
-// With these small numbers, any bucket that refills at all is full within this many nanoseconds.
-const longest_refill = 200
-
-fn Model.first_chance(self, size: Int) -> Int? {
-  var future = copy self
-  for _ in 0..=longest_refill {
-    if future.accepts(size) { return future.now }
-    future.tick()
-  }
-
-  none
-}
-
 // The fraction only adds to the tokens, so a debt with one is less than a whole `-tokens`.
 fn Model.owes_more_than(self, amount: Int) -> Bool { @tokens < -amount }
 
-fn Model.first_owing_at_most(self, amount: Int) -> Int? {
+// With these small numbers, any bucket that refills at all is full within this many nanoseconds.
+const longest_refill = 200
+
+// Returns the first time, from now on, at which a condition holds if nothing is taken.
+fn Model.first_time(self, holds: fn(Model) -> Bool) -> Int? {
   var future = copy self
   for _ in 0..=longest_refill {
-    if not future.owes_more_than(amount) { return future.now }
+    if holds(future) { return future.now }
     future.tick()
   }
 
@@ -67,6 +58,10 @@ type Small = Int where 0 <= it <= 9
 type SmallLimits { rate: Small, burst: Small, max_packet: Small, period_ns: Small }
   where period_ns >= 1
 
+fn SmallLimits.to_limits(self) -> Limits {
+  Limits { rate: @rate, burst: @burst, max_packet: @max_packet, period_ns: @period_ns }
+}
+
 type Balance = Int where -10 <= it <= 10
 
 type Step =
@@ -75,7 +70,72 @@ type Step =
   | refill
   | change(SmallLimits)
   | switch(Bool)
-  | start(Bool, Balance)
+  | restart(Bool, Balance)
+
+// Each method below makes one kind of call on both of these, and compares their answers.
+type Pair { bucket: Bucket, model: Model }
+
+fn Pair.expect_agreement(self) {
+  expect @bucket.limits == @model.limits and @bucket.latest_ns == @model.now
+  expect @bucket.may_borrow == @model.may_borrow and @bucket.balance() == @model.tokens
+}
+
+fn Pair.refill(edit self) {
+  @bucket.refill(@model.now)
+  @expect_agreement()
+}
+
+fn Pair.send(edit self, size: Small) {
+  full = Model { ..@model, tokens: @model.limits.burst }
+  verdict = @bucket.admit(size, @model.now)
+  expect (verdict == :conforms) == @model.accepts(size)
+  expect (verdict == :too_large) == not full.accepts(size)
+  if @model.accepts(size) { @model.tokens -= size }
+  expect @bucket.earliest_ns(size) == @model.first_time(future => future.accepts(size))
+  @expect_agreement()
+}
+
+fn Pair.change(edit self, limits: Limits) {
+  if @model.owes_more_than(limits.max_packet) {
+    before = @bucket
+    first = @model.first_time(future => not future.owes_more_than(limits.max_packet))
+    expect @bucket.change_limits(limits, @model.now) fails DebtTooDeep { earliest_ns: first }
+    expect @bucket == before
+    return
+  }
+
+  @bucket.change_limits(limits, @model.now)
+  @model.change(limits)
+  @expect_agreement()
+}
+
+fn Pair.switch(edit self, may_borrow: Bool) {
+  mode = mode_that(may_borrow)
+  if not may_borrow and @model.owes_more_than(0) {
+    before = @bucket
+    first = @model.first_time(future => not future.owes_more_than(0))
+    expect @bucket.switch_mode(mode, @model.now) fails StillInDebt { earliest_ns: first }
+    expect @bucket == before
+    return
+  }
+
+  @bucket.switch_mode(mode, @model.now)
+  @model.may_borrow = may_borrow
+  @expect_agreement()
+}
+
+fn Pair.restart(edit self, may_borrow: Bool, tokens: Balance) {
+  limits = @model.limits
+  mode = mode_that(may_borrow)
+  if tokens < 0 and (not may_borrow or -tokens > limits.max_packet) {
+    expect Bucket.with_balance(limits, mode, tokens, @model.now) fails BalanceTooLow { .. }
+    return
+  }
+
+  @bucket = Bucket.with_balance(limits, mode, tokens, @model.now)
+  @model = Model { limits, may_borrow, tokens: min(tokens, limits.burst), now: @model.now }
+  @expect_agreement()
+}
 
 test "a bucket agrees with the model" (
   rate: Small,
@@ -85,77 +145,23 @@ test "a bucket agrees with the model" (
 ) {
   may_borrow = each(false, true)
   limits = Limits { rate, burst, max_packet, period_ns: each(1, 4, 7) }
-  start = -20
-  var bucket = if may_borrow { Bucket.borrowing(limits, start) } else { Bucket(limits, start) }
-  var model = Model { limits, may_borrow, tokens: burst, now: start }
+  start_ns = -20
+  var pair = Pair {
+    bucket: if may_borrow { Bucket.borrowing(limits, start_ns) } else { Bucket(limits, start_ns) },
+    model: Model { limits, may_borrow, tokens: burst, now: start_ns },
+  }
+
   for step in steps {
     match step {
+      // The bucket only learns of a wait from the time of its next call.
       :wait(nanoseconds) => {
-        for _ in 0..nanoseconds { model.tick() }
-        continue
+        for _ in 0..nanoseconds { pair.model.tick() }
       }
-      :refill => bucket.refill(model.now)
-      :send(size) => {
-        full = Model { ..model, tokens: model.limits.burst }
-        verdict = bucket.admit(size, model.now)
-        expect (verdict == :conforms) == model.accepts(size)
-        expect (verdict == :too_large) == not full.accepts(size)
-        if model.accepts(size) { model.tokens -= size }
-        expect bucket.earliest_ns(size) == model.first_chance(size)
-      }
-      :change(small) => {
-        wanted = Limits {
-          rate: small.rate,
-          burst: small.burst,
-          max_packet: small.max_packet,
-          period_ns: small.period_ns,
-        }
-
-        if model.owes_more_than(wanted.max_packet) {
-          before = bucket
-          first = model.first_owing_at_most(wanted.max_packet)
-          expect bucket.change_limits(wanted, model.now) fails DebtTooDeep { earliest_ns: first }
-          expect bucket == before
-          continue
-        }
-
-        bucket.change_limits(wanted, model.now)
-        model.change(wanted)
-      }
-      :switch(lends) => {
-        mode = mode_that(lends)
-        if not lends and model.owes_more_than(0) {
-          before = bucket
-          first = model.first_owing_at_most(0)
-          expect bucket.switch_mode(mode, model.now) fails StillInDebt { earliest_ns: first }
-          expect bucket == before
-          continue
-        }
-
-        bucket.switch_mode(mode, model.now)
-        model.may_borrow = lends
-      }
-      :start(lends, tokens) => {
-        mode = mode_that(lends)
-        if tokens < 0 and (not lends or -tokens > model.limits.max_packet) {
-          expect Bucket.with_balance(model.limits, mode, tokens, model.now) fails BalanceTooLow {
-            ..,
-          }
-
-          continue
-        }
-
-        bucket = Bucket.with_balance(model.limits, mode, tokens, model.now)
-        model = Model {
-          ..model,
-          may_borrow: lends,
-          tokens: min(tokens, model.limits.burst),
-          fraction: 0,
-        }
-      }
+      :send(size) => pair.send(size)
+      :refill => pair.refill()
+      :change(small) => pair.change(small.to_limits())
+      :switch(lends) => pair.switch(lends)
+      :restart(lends, tokens) => pair.restart(lends, tokens)
     }
-
-    expect bucket.limits == model.limits and bucket.latest_ns == model.now
-    expect bucket.may_borrow == model.may_borrow and bucket.balance() == model.tokens
   }
 }
