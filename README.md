@@ -557,8 +557,7 @@ works, is only tested.
 ## What's only tested
 - That the compiler refuses a project that makes, restarts or switches a bucket to borrow after
   forbidding it, whether by itself or through a library, and that such a project can still change
-  limits, switch to strict and start a strict bucket from a balance (test/readme_ban.sh and
-  test/importers.sh).
+  limits, switch to strict and start a strict bucket from a balance (test/ban.sh).
 - That no constant, default or other module gets a permit, that permit.stet has no second way to
   make one, and that the package offers no wrapper of `Bucket.borrowing` (test/back_doors.sh).
 - That the shaper above admits each packet at the time when it leaves, so that the bounds on traffic

@@ -1,11 +1,8 @@
 #!/bin/sh
-set -e
 # An importer's ban only sees calls of `Bucket.borrowing`. This checks that there's no other way to
 # get a permit. Then it adds such ways to copies of the package, and checks that each is caught.
-
-package=$PWD
-work=$(mktemp -d)
-trap 'rm -rf "$work"' EXIT
+# What an importer can build under a ban is checked in ban.sh.
+. test/support.sh
 
 # The `claim never uses` in token_bucket.stet doesn't see a call in a constant, a default or another
 # pub module, or a second function in permit.stet. It also allows a wrapper of `Bucket.borrowing`,
@@ -33,55 +30,42 @@ if ! permits_have_one_source; then
   exit 1
 fi
 
-mkdir "$work/copy"
-cd "$work/copy"
-
 # Makes a fresh copy of the package, with the code in $2 at the end of the file $1.
 plant() {
-  rm -f ./*.stet
+  start_folder copy
   cp "$package"/*.stet .
   printf '\n%s\n' "$2" >> "$1"
-}
-
-# Expects the command after $1 to fail, and to print something that matches $1.
-is_caught() {
-  reason=$1
-  shift
-  if ! "$@" > log 2>&1 && grep -q "$reason" log; then return; fi
-  echo "'$*' didn't fail with '$reason':"
-  cat log
-  exit 1
 }
 
 lending='pub fn lending(from: Bucket) -> Bucket'
 
 plant token_bucket.stet "$lending { Bucket { ..from, may_borrow: true } }"
-is_caught 'this claim is false. Fails in `lending`' stet prove token_bucket.stet lending
+fails_with 'this claim is false. Fails in `lending`' stet prove token_bucket.stet lending
 
 plant token_bucket.stet 'pub fn lending() -> Mode { Mode { may_borrow: true } }'
-is_caught 'this claim is false. Fails in `lending`' stet prove token_bucket.stet lending
+fails_with 'this claim is false. Fails in `lending`' stet prove token_bucket.stet lending
 
 plant token_bucket.stet "$lending { Bucket { ..from, may_borrow: true, permit: permit.issue() } }"
-is_caught 'error: other-route' stet check token_bucket.stet
+fails_with 'error: other-route' stet check token_bucket.stet
 
 plant token_bucket.stet "$lending {
   Bucket { ..from, may_borrow: true, permit: Permit { seal: () } }
 }"
-is_caught 'error: private-field' stet check token_bucket.stet
+fails_with 'error: private-field' stet check token_bucket.stet
 
 plant token_bucket.stet "const spare = permit.issue()
 $lending { Bucket { ..from, may_borrow: true, permit: spare } }"
-is_caught '^> named in .*spare' permits_have_one_source
+fails_with '^> named in .*spare' permits_have_one_source
 
 plant permit.stet 'internal fn forge() -> Permit { Permit { seal: () } }'
-is_caught '^> internal fn forge' permits_have_one_source
+fails_with '^> internal fn forge' permits_have_one_source
 
 plant other.stet 'pub module
 import ./permit
 pub fn collect() { _ = permit.issue() }'
-is_caught '^> named in .*other.collect' permits_have_one_source
+fails_with '^> named in .*other.collect' permits_have_one_source
 
 plant other.stet 'pub module
 import ./token_bucket { Bucket, Limits }
 pub fn on_credit(limits: Limits) -> Bucket uses Bucket.borrowing { Bucket.borrowing(limits, 0) }'
-is_caught '^> borrows in .*other.on_credit' permits_have_one_source
+fails_with '^> borrows in .*other.on_credit' permits_have_one_source

@@ -1,16 +1,11 @@
 #!/bin/sh
-set -e
 # Builds each example in README.md as an importer would, and checks that it prints the block of text
 # that follows it. The README's advice is tested and proved on the copies in demo/, so this also
 # checks that each of those is one of the examples.
+. test/support.sh
 
-package=$PWD
-work=$(mktemp -d)
-trap 'rm -rf "$work"' EXIT
-mkdir "$work/src"
-cp package.stet "$work"
-cd "$work"
-stet add "$package" acme/token_bucket
+start_project project "$package" acme/token_bucket
+mkdir src
 
 # Prints block number $2 of those in the language $1.
 block() {
