@@ -48,9 +48,7 @@ pub data DebtTooDeep { earliest_ns: Int? }
 
 DebtTooDeep is Shown {
   fn text(self) -> Text {
-    problem = "the debt is more than the new maximum packet"
-    time_ns = @earliest_ns else return "{problem}, and waiting won't help"
-    "{problem} until {time_ns} ns"
+    problem_until("the debt is more than the new maximum packet", @earliest_ns)
   }
 }
 
@@ -61,10 +59,14 @@ pub data StillInDebt { earliest_ns: Int? }
 
 StillInDebt is Shown {
   fn text(self) -> Text {
-    problem = "the bucket is in debt, so borrowing can't be turned off"
-    time_ns = @earliest_ns else return "{problem}, and waiting won't help"
-    "{problem} until {time_ns} ns"
+    problem_until("the bucket is in debt, so borrowing can't be turned off", @earliest_ns)
   }
+}
+
+// Words a refusal that a debt has caused, with the time to try again.
+fn problem_until(problem: Str, earliest_ns: Int?) -> Text {
+  time_ns = earliest_ns else return "{problem}, and waiting won't help"
+  "{problem} until {time_ns} ns"
 }
 
 // A bucket was to start with more debt than its mode allows. `lowest` is 0 if it's strict, and
