@@ -168,12 +168,11 @@ pub fn Bucket.with_balance(limits: Limits, mode: Mode, balance: Int, now_ns: Int
 
   lowest = if mode.may_borrow { -limits.max_packet } else { 0 }
   if balance < lowest { fail BalanceTooLow { given: balance, lowest } }
-  missing = i128(limits.burst) - min(balance, limits.burst)
   Bucket {
     limits,
     may_borrow: mode.may_borrow,
     latest_ns: now_ns,
-    shortfall: u128.mul_wide(u64(missing), u64(limits.period_ns)),
+    shortfall: limits.shortfall_at(min(balance, limits.burst)),
     permit: mode.permit,
   }
 }
@@ -203,6 +202,7 @@ pub fn Bucket.refill(edit self, now_ns: Int) fails TimeWentBack {
     fail TimeWentBack { given_ns: now_ns, latest_ns: @latest_ns }
   }
 
+  // Each nanosecond earns `rate` parts, whatever the period.
   earned = u128.mul_wide(u64(@limits.rate), u64(i128(now_ns) - @latest_ns))
 
   // What doesn't fit in the bucket spills.
@@ -231,7 +231,8 @@ pub fn Bucket.admit(edit self, size: Tokens, arrival_ns: Int) -> Verdict fails T
   @refill(arrival_ns)
   allowed = @allowed_shortfall(size) else return :too_large
   if allowed < @shortfall { return :too_early }
-  @shortfall = @shortfall.checked_add(@limits.to_parts(size)) else panic("the shortfall is bounded")
+  @shortfall =
+    @shortfall.checked_add(@limits.to_parts(u64(size))) else panic("the shortfall is bounded")
   :conforms
 }
 
@@ -282,8 +283,7 @@ pub fn Bucket.change_limits(edit self, limits: Limits, now_ns: Int)
   var refilled = copy self
   refilled.refill(now_ns)
 
-  // This is the shortfall at which the debt is exactly the new maximum packet.
-  allowed = u128.mul_wide(u64(@limits.burst) + u64(limits.max_packet), u64(@limits.period_ns))
+  allowed = @limits.shortfall_at(-limits.max_packet)
   if allowed < refilled.shortfall { fail DebtTooDeep { earliest_ns: @first_ns_within(allowed) } }
   shortfall = refilled.shortfall_under(limits)
   proof debt_stays_bounded(refilled, limits, limits.parts(limits.burst) - shortfall.value())
@@ -327,7 +327,7 @@ pub fn Bucket.switch_mode(edit self, mode: Mode, now_ns: Int) fails TimeWentBack
   refilled.refill(now_ns)
 
   // A strict bucket's balance is never negative, and a switch mustn't forgive a debt.
-  empty = @limits.to_parts(@limits.burst)
+  empty = @limits.shortfall_at(0)
   if not mode.may_borrow and empty < refilled.shortfall {
     fail StillInDebt { earliest_ns: @first_ns_within(empty) }
   }
@@ -350,7 +350,7 @@ fn Bucket.shortfall_under(self, limits: Limits) -> U128 {
 
   // What doesn't fit in the new burst spills.
   if missing < 0 { return u128.zero }
-  whole = u128.mul_wide(u64(missing), new_period)
+  whole = limits.to_parts(u64(missing))
   fraction = divide_up(u128.mul_wide(parts.low, new_period), old_period)
   whole.checked_add(fraction) else panic("the shortfall is bounded")
 }
@@ -370,10 +370,20 @@ fn Bucket.first_ns_within(self, allowed: U128) -> Int? {
 fn Bucket.allowed_shortfall(self, size: Tokens) -> U128? {
   up_front = if @may_borrow { 0 } else { size }
   if size > @limits.max_packet or up_front > @limits.burst { return none }
-  @limits.to_parts(@limits.burst - up_front)
+  @limits.shortfall_at(up_front)
 }
 
-fn Limits.to_parts(self, tokens: Tokens) -> U128 { u128.mul_wide(u64(tokens), u64(@period_ns)) }
+// Returns the shortfall of a bucket that holds this many whole tokens, or owes them if it's
+// negative.
+fn Limits.shortfall_at(self, balance: Int) -> U128 {
+  require balance <= @burst
+
+  @to_parts(u64(i128(@burst) - balance))
+}
+
+// This is the only place where tokens become parts. It takes a u64, since a burst and a debt
+// together may not fit in an Int.
+fn Limits.to_parts(self, tokens: u64) -> U128 { u128.mul_wide(tokens, u64(@period_ns)) }
 
 // Divides, and rounds the quotient up.
 fn divide_up(amount: U128, divisor: u64) -> U128 {
