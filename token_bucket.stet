@@ -84,7 +84,11 @@ BalanceTooLow is Shown {
 // There's no `Mode.borrowing()`, so that a ban on `Bucket.borrowing` covers modes too. If it got
 // its own permit it would escape that ban, and if it called `Bucket.borrowing` it would break the
 // build of every project that has the ban.
-pub type Mode { pub readonly may_borrow: Bool, permit: Permit? = none }
+pub type Mode {
+  pub readonly may_borrow: Bool,
+  // Shows that `may_borrow` goes back to a call of `Bucket.borrowing`. Only claims look inside it.
+  permit: Permit? = none,
+}
   claim @may_borrow == (@permit is not none)
 
 pub fn Mode.strict() -> Mode {
@@ -93,18 +97,23 @@ pub fn Mode.strict() -> Mode {
   Mode { may_borrow: false }
 }
 
+// Returns the most that a bucket in this mode may owe under the given limits.
+fn Mode.deepest_debt(self, limits: Limits) -> Tokens {
+  if @may_borrow { limits.max_packet } else { 0 }
+}
+
 // Amounts are counted in parts, and a token is `period_ns` parts. Each nanosecond then adds exactly
 // `rate` parts, so a refill has nothing to round.
 pub type Bucket {
   pub readonly limits: Limits,
+  // Repeats what `current_mode` says, since importers read it as a field.
   pub readonly may_borrow: Bool,
   pub readonly latest_ns: Int,
   // How many parts the bucket is short of being full, at `latest_ns`.
   shortfall: U128,
-  // Shows that `may_borrow` goes back to a call of `Bucket.borrowing`. Only claims look inside it.
-  permit: Permit? = none,
+  current_mode: Mode,
 }
-  claim @may_borrow == (@permit is not none)
+  claim @may_borrow == @current_mode.may_borrow
 
   // The upper bound needs no work for as long as the shortfall is unsigned.
   claim @exact_balance() <= @limits.parts(@limits.burst)
@@ -131,7 +140,7 @@ pub fn Bucket.new(limits: Limits, now_ns: Int) -> Bucket {
   claim result.limits == limits and result.latest_ns == now_ns and not result.may_borrow
   claim result.exact_balance() == limits.parts(limits.burst)
 
-  Bucket { limits, may_borrow: false, latest_ns: now_ns, shortfall: u128.zero }
+  make_bucket(limits, Mode.strict(), u128.zero, now_ns)
 }
 
 // Makes a full bucket that lends. Any packet up to `max_packet` conforms while the balance isn't
@@ -141,13 +150,7 @@ pub restricted fn Bucket.borrowing(limits: Limits, now_ns: Int) -> Bucket {
   claim result.limits == limits and result.latest_ns == now_ns and result.may_borrow
   claim result.exact_balance() == limits.parts(limits.burst)
 
-  Bucket {
-    limits,
-    may_borrow: true,
-    latest_ns: now_ns,
-    shortfall: u128.zero,
-    permit: permit.issue(),
-  }
+  make_bucket(limits, Mode { may_borrow: true, permit: permit.issue() }, u128.zero, now_ns)
 }
 
 // Makes a bucket that holds `balance` whole tokens at `now_ns`, and earns from then on, as after a
@@ -166,15 +169,9 @@ pub fn Bucket.with_balance(limits: Limits, mode: Mode, balance: Int, now_ns: Int
       and result.exact_balance() == limits.parts(min(balance, limits.burst))
   }
 
-  lowest = if mode.may_borrow { -limits.max_packet } else { 0 }
+  lowest = -mode.deepest_debt(limits)
   if balance < lowest { fail BalanceTooLow { given: balance, lowest } }
-  Bucket {
-    limits,
-    may_borrow: mode.may_borrow,
-    latest_ns: now_ns,
-    shortfall: limits.shortfall_at(min(balance, limits.burst)),
-    permit: mode.permit,
-  }
+  make_bucket(limits, mode, limits.shortfall_at(min(balance, limits.burst)), now_ns)
 }
 
 // Returns the balance at `latest_ns`, rounded down to whole tokens, so any debt is negative. The
@@ -294,7 +291,7 @@ pub fn Bucket.change_limits(edit self, limits: Limits, now_ns: Int)
 pub fn Bucket.mode(self) -> Mode {
   claim result.may_borrow == @may_borrow
 
-  Mode { may_borrow: @may_borrow, permit: @permit }
+  @current_mode
 }
 
 // Refills up to `now_ns`, and follows the given mode from then on. The limits and the exact balance
@@ -332,7 +329,14 @@ pub fn Bucket.switch_mode(edit self, mode: Mode, now_ns: Int) fails TimeWentBack
     fail StillInDebt { earliest_ns: @first_ns_within(empty) }
   }
 
-  self = Bucket { ..refilled, may_borrow: mode.may_borrow, permit: mode.permit }
+  self = make_bucket(@limits, mode, refilled.shortfall, now_ns)
+}
+
+// This is the only place where a bucket is given a mode.
+fn make_bucket(limits: Limits, mode: Mode, shortfall: U128, latest_ns: Int) -> Bucket {
+  proved require shortfall.value() <= limits.parts(limits.burst + mode.deepest_debt(limits))
+
+  Bucket { limits, may_borrow: mode.may_borrow, latest_ns, shortfall, current_mode: mode }
 }
 
 // Returns the shortfall that stands for this balance under other limits, rounded up to their parts.

@@ -37,7 +37,14 @@ plant() {
   printf '\n%s\n' "$2" >> "$1"
 }
 
-lending='pub fn lending(from: Bucket) -> Bucket'
+readonly lending='pub fn lending(from: Bucket) -> Bucket'
+
+# Prints a function that makes a bucket borrow, with the permit that the code in $1 gives.
+lending_with() {
+  echo "$lending {
+  Bucket { ..from, may_borrow: true, current_mode: Mode { may_borrow: true, permit: $1 } }
+}"
+}
 
 plant token_bucket.stet "$lending { Bucket { ..from, may_borrow: true } }"
 fails_with 'this claim is false. Fails in `lending`' stet prove token_bucket.stet lending
@@ -45,16 +52,14 @@ fails_with 'this claim is false. Fails in `lending`' stet prove token_bucket.ste
 plant token_bucket.stet 'pub fn lending() -> Mode { Mode { may_borrow: true } }'
 fails_with 'this claim is false. Fails in `lending`' stet prove token_bucket.stet lending
 
-plant token_bucket.stet "$lending { Bucket { ..from, may_borrow: true, permit: permit.issue() } }"
+plant token_bucket.stet "$(lending_with 'permit.issue()')"
 fails_with 'error: other-route' stet check token_bucket.stet
 
-plant token_bucket.stet "$lending {
-  Bucket { ..from, may_borrow: true, permit: Permit { seal: () } }
-}"
+plant token_bucket.stet "$(lending_with 'Permit { seal: () }')"
 fails_with 'error: private-field' stet check token_bucket.stet
 
 plant token_bucket.stet "const spare = permit.issue()
-$lending { Bucket { ..from, may_borrow: true, permit: spare } }"
+$(lending_with spare)"
 fails_with '^> named in .*spare' permits_have_one_source
 
 plant permit.stet 'internal fn forge() -> Permit { Permit { seal: () } }'
