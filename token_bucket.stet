@@ -63,8 +63,9 @@ StillInDebt is Shown {
   }
 }
 
-// Words a refusal that a debt has caused, with the time to try again.
-fn problem_until(problem: Str, earliest_ns: Int?) -> Text {
+// Words a refusal that a debt has caused, with the time to try again. It's inline so that each
+// text is built from a constant, which is quicker.
+inline fn problem_until(problem: Str, earliest_ns: Int?) -> Text {
   time_ns = earliest_ns else return "{problem}, and waiting won't help"
   "{problem} until {time_ns} ns"
 }
