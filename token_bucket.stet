@@ -277,12 +277,7 @@ pub fn Bucket.change_limits(edit self, limits: Limits, now_ns: Int)
       and limits.carries_over(@exact_balance(), before.balance_at(now_ns), before.limits)
   }
 
-  // This refills a copy, since a refusal mustn't even move `latest_ns`.
-  var refilled = copy self
-  refilled.refill(now_ns)
-
-  allowed = @limits.shortfall_at(-limits.max_packet)
-  if allowed < refilled.shortfall { fail DebtTooDeep { earliest_ns: @first_ns_within(allowed) } }
+  refilled = @refilled_owing_at_most(limits.max_packet, now_ns)
   shortfall = refilled.shortfall_under(limits)
   proof debt_stays_bounded(refilled, limits, limits.parts(limits.burst) - shortfall.value())
   self = Bucket { ..refilled, limits, shortfall }
@@ -320,17 +315,27 @@ pub fn Bucket.switch_mode(edit self, mode: Mode, now_ns: Int) fails TimeWentBack
       and @exact_balance() == before.balance_at(now_ns)
   }
 
-  // This refills a copy, since a refusal mustn't even move `latest_ns`.
-  var refilled = copy self
-  refilled.refill(now_ns)
-
-  // A strict bucket's balance is never negative, and a switch mustn't forgive a debt.
-  empty = @limits.shortfall_at(0)
-  if not mode.may_borrow and empty < refilled.shortfall {
-    fail StillInDebt { earliest_ns: @first_ns_within(empty) }
+  if mode.may_borrow {
+    @refill(now_ns)
+  } else {
+    // A strict bucket's balance is never negative, and a switch mustn't forgive a debt.
+    self = @refilled_owing_at_most(0, now_ns) catch DebtTooDeep(refusal) {
+      fail StillInDebt { earliest_ns: refusal.earliest_ns }
+    }
   }
 
-  self = make_bucket(@limits, mode, refilled.shortfall, now_ns)
+  self = make_bucket(@limits, mode, @shortfall, now_ns)
+}
+
+// Returns a copy that's refilled up to `now_ns`, or fails if that would still owe more than `debt`.
+// It's a copy because a change or a switch that's refused mustn't even move `latest_ns`.
+fn Bucket.refilled_owing_at_most(self, debt: Tokens, now_ns: Int) -> Bucket
+    fails TimeWentBack | DebtTooDeep {
+  var refilled = copy self
+  refilled.refill(now_ns)
+  allowed = @limits.shortfall_at(-debt)
+  if allowed < refilled.shortfall { fail DebtTooDeep { earliest_ns: @first_ns_within(allowed) } }
+  refilled
 }
 
 // This is the only place where a bucket is given a mode.
