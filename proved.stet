@@ -106,7 +106,11 @@ pub fn shaper_is_never_refused(start: Bucket, size: Tokens, now_ns: Int) -> Bool
 
 // The link is never left idle. A shaper that never stalls, and wakes exactly at each packet's
 // `earliest_ns`, is never refused. However many it sends, it's done within a nanosecond of when the
-// rate has paid for them all.
+// rate has paid for them all, counting from the exact balance at the start.
+//
+// `late_shaper_gets_the_whole_rate`, among the laws about the README's examples, needs a burst with
+// room for the maximum packet. This one only needs room for the packets that are sent, so it also
+// covers a strict bucket whose burst is no more than its maximum packet.
 pub fn shaper_gets_the_whole_rate(start: Bucket, sizes: [Tokens]) -> ProofOnly<Bool> {
   // A wait is rounded up to a nanosecond, and what that earns is only kept if the bucket has room.
   require every size in sizes {
@@ -159,16 +163,23 @@ pub fn change_follows_the_balance(start: Bucket, limits: Limits, now_ns: Int) ->
   watched.refill(now_ns)
   held = watched.balance()
   bucket.change_limits(limits, now_ns) catch DebtTooDeep(_) { return held < -limits.max_packet }
+
+  // The old and the new parts may differ in size. So each bound on the new balance is first shown
+  // with both periods multiplied in, and then with the old one divided out. This pair shows that no
+  // whole token is added.
   prove bucket.exact_balance() * start.limits.period_ns
     < start.limits.parts(held + 1) * limits.period_ns
   prove bucket.exact_balance() < limits.parts(held + 1)
+
+  // This pair shows that none is taken, since rounding down to a new part can't pass a whole number
+  // of tokens.
   prove watched.exact_balance() * limits.period_ns >= start.limits.parts(held) * limits.period_ns
   prove bucket.exact_balance() >= limits.parts(min(held, limits.burst))
   held >= -limits.max_packet and bucket.balance() == min(held, limits.burst)
 }
 
 // A change that's refused and then tried again is accepted exactly from the time that it was told.
-pub fn refusal_says_when_to_retry(
+pub fn refused_change_says_when_to_retry(
   start: Bucket,
   limits: Limits,
   now_ns: Int,
@@ -263,6 +274,9 @@ pub fn change_can_follow_a_switch(start: Bucket, switch: Switch, limits: Limits)
 // The link is never overrun. From any state, whatever packets arrive in whatever order, those that
 // conform add up to no more than one burst and what the rate earns in the time that has passed.
 // Borrowing adds one maximum packet to that, and only once.
+//
+// `traffic_is_bounded_across_any_calls` allows more kinds of call, but its bound starts from a spec
+// function, and is added up call by call. This one is a formula in the limits and the time alone.
 pub fn traffic_is_bounded(start: Bucket, packets: [Packet]) -> ProofOnly<Bool> {
   claim result
 
@@ -307,9 +321,9 @@ spec fn Fraction.is_at_least(self, parts: Int, period_ns: Int) -> Bool {
 
 // Changing limits or modes, or restarting from the balance, never makes a token or forgives a debt.
 // From any state, whatever calls are made, the packets that conform add up to no more than the
-// balance at the start and what each rate earns while it's in force. If the bucket borrows at the
-// end, that adds the maximum packet that's then in force.
-pub fn traffic_is_bounded_across_changes(start: Bucket, calls: [Call]) -> ProofOnly<Bool> {
+// exact balance at the start and what each rate earns while it's in force. If the bucket borrows at
+// the end, that adds the maximum packet that's then in force.
+pub fn traffic_is_bounded_across_any_calls(start: Bucket, calls: [Call]) -> ProofOnly<Bool> {
   claim succeeds and result
 
   spec var allowance = Fraction {

@@ -30,6 +30,8 @@ pub fn late_shaper_gets_the_whole_rate(
 
   spec limits = start.limits
   spec room = limits.rate * (tick_ns + late_ns)
+
+  // `enough_burst` rounds up to whole tokens, so the burst has at least this many parts to spare.
   prove room <= limits.parts(limits.burst - if start.may_borrow { 0 } else { limits.max_packet })
   spec var sent = 0
   var bucket = copy start
@@ -183,16 +185,25 @@ pub fn paused_debt_is_repaid_at_the_new_rate(
   spec earned = plan.limits.rate * (retry_ns - asked_ns)
 
   var customer = copy start
+
+  // In a pause, `move_to` starts the new rate first exactly when there's a debt.
   prove (start.bucket.earliest_ns(0) is none) == (held < 0)
   customer.move_to(plan, asked_ns) catch _ {}
   spec carried = customer.bucket.exact_balance()
+
+  // Whether or not that try finished the move, the bucket now earns as the new plan does, from the
+  // balance that was carried over. With these facts, the second try needn't go through each case.
   prove customer.bucket.latest_ns == asked_ns
   prove customer.bucket.limits.rate == plan.limits.rate
     and customer.bucket.limits.period_ns == plan.limits.period_ns
     and customer.bucket.limits.burst == plan.limits.burst
   prove plan.limits.carries_over(carried, held, paused)
   customer.move_to(plan, retry_ns) catch _ {}
+
+  // This is the law, but in the new plan's parts, and for the balance after it was rounded to them.
   prove is_on(customer, plan) == (carried + earned >= -plan.limits.parts(allowed))
+
+  // The balance before that rounding gives the same answer.
   proof rounding_delays_nothing(
     plan.limits,
     carried,
