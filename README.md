@@ -28,7 +28,7 @@ held or dropped
 sent, with 0 left
 ```
 demo/main.stet has a meter and a shaper in both modes. Build it with
-`stet build demo/main.stet -o tmp/demo`. The longer examples below are in demo/ too.
+`stet build demo/main.stet -o tmp/demo`. The longer examples below are in examples/ too.
 
 | Call | What it does |
 |-|-|
@@ -562,11 +562,11 @@ works, is only tested.
   make one, and that the package offers no wrapper of `Bucket.borrowing` (test/back_doors.sh).
 - That the shaper above admits each packet at the time when it leaves, so that the bounds on traffic
   hold for the link whatever the stalls, and that limits can change while it waits
-  (demo/shaper.tests).
+  (examples/shaper.tests).
 - That the first packet after a debt is judged wholly by the new plan, and that a debt that would
-  outlast the clock is treated as a paused one (demo/plans.tests).
+  outlast the clock is treated as a paused one (examples/plans.tests).
 - That `enough_burst` gives a burst for ordinary limits, and not a needlessly large one
-  (demo/burst.tests).
-- That the examples above print what they say, and that those in demo/ are the same code
+  (examples/burst.tests).
+- That the examples above print what they say, and that those in examples/ are the same code
   (test/readme_examples.sh).
 - That the period is one second by default, how the failures are worded, and the demo.

@@ -108,7 +108,7 @@ pub fn shaper_is_never_refused(start: Bucket, size: Tokens, now_ns: Int) -> Bool
 // `earliest_ns`, is never refused. However many it sends, it's done within a nanosecond of when the
 // rate has paid for them all, counting from the exact balance at the start.
 //
-// `late_shaper_gets_the_whole_rate`, among the laws about the README's examples, needs a burst with
+// `late_shaper_gets_the_whole_rate`, in examples/proved.stet, needs a burst with
 // room for the maximum packet. This one only needs room for the packets that are sent, so it also
 // covers a strict bucket whose burst is no more than its maximum packet.
 pub fn shaper_gets_the_whole_rate(start: Bucket, sizes: [Tokens]) -> ProofOnly<Bool> {

@@ -29,8 +29,8 @@ fn meter(start: Bucket) {
   }
 }
 
-// Each packet is admitted at the current time, on a clock that jumps over the waits. shaper.stet
-// does the same on a real clock.
+// Each packet is admitted at the current time, on a clock that jumps over the waits.
+// examples/shaper.stet does the same on a real clock.
 fn shape(start: Bucket) {
   var bucket = copy start, now_ns = start.latest_ns
   for packet in packets {

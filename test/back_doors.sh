@@ -7,12 +7,13 @@
 # The `claim never uses` in token_bucket.stet doesn't see a call in a constant, a default or another
 # pub module, or a second function in permit.stet. It also allows a wrapper of `Bucket.borrowing`,
 # which wouldn't be an opt-out. So this asks the compiler what permit.stet offers, who names
-# `issue`, and who borrows, apart from the tests and the demo. A user with a # is that claim itself.
+# `issue`, and who borrows, apart from the tests, the demo and the examples. A user with a # is that
+# claim itself.
 permits_have_one_source() {
   {
     stet doc permit.stet --quiet
     stet doc permit.issue -v | sed -n 's/^  [^ ]* in /named in /p' | sed 's/#.*/#/'
-    stet doc token_bucket.Bucket.borrowing -v | grep -v '^  demo/' |
+    stet doc token_bucket.Bucket.borrowing -v | grep -Ev '^  (demo|examples)/' |
       sed -n 's/^  [^ ]*\.stet:[^ ]* in /borrows in /p' | sed 's/#.*/#/'
   } > "$work/found"
   diff - "$work/found" <<END

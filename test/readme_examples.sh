@@ -1,7 +1,7 @@
 #!/bin/sh
 # Builds each example in README.md as an importer would, and checks that it prints the block of text
-# that follows it. The README's advice is tested and proved on the copies in demo/, so this also
-# checks that each of those is one of the examples.
+# that follows it. The README's advice is tested and proved on the copies in examples/, so this
+# also checks that each of those is one of the examples.
 . test/support.sh
 
 start_project project "$package" acme/token_bucket
@@ -24,16 +24,18 @@ for number in $(seq "$examples"); do
   sed 's|^import acme/|import |' src/main.stet > "example_$number"
 done
 
+# Says whether the file $1 is one of the README's examples, below the note that says so.
 is_an_example() {
+  head -n 1 "$1" | grep -q '^// README.md shows this file' || return 1
   for example in example_*; do
-    if cmp -s "$example" "$1"; then return; fi
+    if tail -n +3 "$1" | cmp -s "$example" -; then return; fi
   done
   return 1
 }
 
-for name in shaper burst plans restart; do
-  if ! is_an_example "$package/demo/$name.stet"; then
-    echo "README.md doesn't show demo/$name.stet as it is."
+for file in "$package"/examples/*.stet; do
+  if [ "${file##*/}" != proved.stet ] && ! is_an_example "$file"; then
+    echo "README.md doesn't show examples/${file##*/} as it is, or the file doesn't say that it does."
     exit 1
   fi
 done

@@ -1,3 +1,5 @@
+// README.md shows this file, so make any edit there too. test/readme_examples.sh compares them.
+
 import json { Json }
 import token_bucket { Bucket, Limits, Mode }
 

@@ -1,3 +1,5 @@
+// README.md shows this file, so make any edit there too. test/readme_examples.sh compares them.
+
 import token_bucket { Limits, Mode, Tokens }
 
 // Returns a burst that's enough for the rate and the maximum packet, or none if no Int is.

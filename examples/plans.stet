@@ -1,3 +1,5 @@
+// README.md shows this file, so make any edit there too. test/readme_examples.sh compares them.
+
 import token_bucket { Bucket, Limits, Mode, Tokens, Verdict }
 
 pub data Plan { limits: Limits, mode: Mode }
