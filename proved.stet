@@ -7,9 +7,8 @@
 
 must be proved
 
+import ./common/packet { Packet }
 import ./token_bucket { Bucket, DebtTooDeep, Limits, Mode, StillInDebt, Tokens }
-
-pub data Packet { size: Tokens, arrival_ns: Int }
 
 // ---- Refills ----
 

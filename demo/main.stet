@@ -1,13 +1,12 @@
 // Puts the same packets through a strict bucket and a borrowing one. A meter drops each packet that
 // doesn't conform, and a shaper holds it until it does.
-import token_bucket { Bucket, Limits, Tokens }
+import token_bucket { Bucket, Limits }
+import /common/packet { Packet }
 
 const millisecond = 1_000_000
 
 // 100 bytes are earned in each millisecond.
 const link = Limits { rate: 100_000, burst: 2000, max_packet: 1500 }
-
-data Packet { size: Tokens, arrival_ns: Int }
 
 const packets = [
   Packet { size: 1000, arrival_ns: 0 },

@@ -4,6 +4,7 @@
 must be proved
 
 import token_bucket { Bucket, Limits, Tokens }
+import /common/packet { Packet }
 import ./burst { enough_burst }
 import ./plans { Customer, Plan }
 import ./restart { restore, save }
@@ -135,8 +136,6 @@ pub fn restart_gains_nothing(start: Bucket, saved_ns: Int, restart_ns: Int) -> P
       and held - start.limits.parts(1) < bucket.exact_balance() <= held
   )
 }
-
-pub data Packet { size: Tokens, arrival_ns: Int }
 
 fn is_on(customer: Customer, plan: Plan) -> Bool {
   customer.next_plan is none

@@ -96,12 +96,12 @@ test "a sender that gives up while it waits is charged nothing" {
 type Small = Int where 0 <= it <= 20
 type Millis = Int where 0 <= it <= 300
 
-// The sender is idle for a while, and then has a packet.
-data Packet { idle_ms: Millis, size: Small }
+// In each turn, the sender is idle for a while, and then has a packet.
+data Turn { idle_ms: Millis, size: Small }
 
 test "whatever the stalls, every packet leaves, and no stretch of time has more than its limit" (
   burst: Small,
-  packets: List<Packet>,
+  turns: List<Turn>,
   blocks: List<(Millis, Millis)>,
 ) {
   may_borrow = each(false, true)
@@ -111,11 +111,11 @@ test "whatever the stalls, every packet leaves, and no stretch of time has more 
   bucket = if may_borrow { Bucket.borrowing(limits, now_ns) } else { Bucket(limits, now_ns) }
   with Link = open_link(stalls), Throttle = bucket {
     var sizes = List<Int>()
-    for packet in packets {
-      _ = tasks.sleep(packet.idle_ms * 1ms)
-      fits = packet.size <= limits.max_packet and (may_borrow or packet.size <= burst)
-      expect send(packet.size) == fits
-      if fits { sizes.push(packet.size) }
+    for turn in turns {
+      _ = tasks.sleep(turn.idle_ms * 1ms)
+      fits = turn.size <= limits.max_packet and (may_borrow or turn.size <= burst)
+      expect send(turn.size) == fits
+      if fits { sizes.push(turn.size) }
     }
 
     departures = Link.departures

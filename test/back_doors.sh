@@ -33,8 +33,7 @@ fi
 
 # Makes a fresh copy of the package, with the code in $2 at the end of the file $1.
 plant() {
-  start_folder copy
-  cp "$package"/*.stet .
+  start_copy copy
   printf '\n%s\n' "$2" >> "$1"
 }
 

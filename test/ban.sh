@@ -216,8 +216,7 @@ for code in "$by_making" "$by_switching" "$by_starting"; do
 done
 
 echo 'It stops borrowing from another version too.'
-start_folder version
-cp "$package"/*.stet .
+start_copy version
 echo '// This is another version.' >> token_bucket.stet
 make_uplink "$work/version" acme/token_bucket "$by_making"
 start_project_with_uplink --with-its acme/token_bucket

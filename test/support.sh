@@ -32,6 +32,12 @@ start_folder() {
   cd "$1"
 }
 
+# Makes a scratch copy of the package's source named $1, and goes there.
+start_copy() {
+  start_folder "$1"
+  cp -R "$package"/*.stet "$package/common" .
+}
+
 # Makes an empty project named $1, adds the package in the folder $2 to it as $3, and goes there.
 start_project() {
   start_folder "$1"
