@@ -1,9 +1,25 @@
 # token_bucket
-A token bucket for traffic shapers, upload throttles and gateway meters, exact to the nanosecond.
-It's strict by default, and has a borrowing mode that importers can forbid.
+This package is a token bucket for traffic shapers, upload throttles and gateway meters, and it's
+exact to the nanosecond. You set a rate, a burst and a maximum packet size. The bucket earns tokens
+at the rate, and holds at most the burst. You then ask whether each packet *conforms*, which means
+that it may be sent, and one that does costs its size in tokens.
 
-Add it to your program with `stet add DIR acme/token_bucket`, where DIR is this folder and `acme` is
-any scope that you like. It needs no grants.
+By default a packet conforms only if the bucket already holds its whole size. If you'd rather let a
+large packet through on credit than delay it, you can let the bucket borrow. A project can also
+forbid that.
+
+## Getting started
+With `stet` installed, run these commands in this folder. They make a new program beside it, and add
+the package to that. `acme` is any scope that you like, and the package needs no grants.
+
+```sh
+source="$PWD"
+stet new ../meter tool empty
+cd ../meter
+stet add "$source" acme/token_bucket
+```
+
+Replace what's in the new program's src/main.stet with this:
 
 ```stet
 import acme/token_bucket { Bucket, Limits }
@@ -21,26 +37,86 @@ fn main() {
   }
 }
 ```
+Then run it:
+```sh
+stet run
+```
 That prints:
 ```text
 sent, with 500 left
 held or dropped
 sent, with 0 left
 ```
-demo/main.stet has a meter and a shaper in both modes. Build it with
-`stet build demo/main.stet -o tmp/demo`. The longer examples below are in examples/ too.
 
+Every example below runs in the same way. To see a meter and a shaper in both modes, run
+`stet run demo/main.stet` in this folder.
+
+## Strict and borrowing buckets
+In either mode, a packet above `max_packet` is too large.
+
+- **In a strict bucket,** a packet conforms once the bucket holds its whole size, so the balance is
+  never negative. The maximum packet may exceed the burst, but a packet above the burst is too large
+  as well. Small packets can keep a large one out, by spending the tokens that it's waiting for.
+- **In a bucket that borrows,** a packet conforms as long as the balance isn't negative, even if
+  it's larger than the burst. That may leave a debt of up to one maximum packet. Until refills have
+  repaid all of it, nothing conforms, not even an empty packet.
+
+```stet
+import acme/token_bucket { Bucket, Limits }
+
+fn main() {
+  // The bucket holds 500 tokens, so it borrows the other 1000, which take a second to repay.
+  var bucket = Bucket.borrowing(Limits { rate: 1000, burst: 500, max_packet: 1500 }, 0)
+
+  for (size, arrival_ns) in [(1500, 0), (1, 500_000_000), (1500, 1_000_000_000)] {
+    Console.print("{size}: {bucket.admit(size, arrival_ns)}, with {bucket.balance()} left")
+  }
+}
+```
+That prints:
+```text
+1500: conforms, with -1000 left
+1: too_early, with -500 left
+1500: conforms, with -1500 left
+```
+
+A rate and a burst of 0 don't close a link that borrows, since one packet still conforms on credit.
+To let only empty packets through, use a maximum packet of 0.
+
+## Forbidding borrowing
+To forbid borrowing in all of your project, and in the libraries that it uses, add this block to
+your package.stet.
+
+    limits
+      nobody may use other opt-outs
+
+That bans other packages' opt-outs too. To keep one that you need, add a line that names it, such as
+`only src/main may use system.any_path`. The ban doesn't cover your tests.
+
+A program can have only one `limits` block, so if you have any already, put the `nobody` line in
+those. A block with a path, such as `limits src/main.stet`, covers only what's at that path. So each
+of your other programs and web pages then needs the line in a block of its own.
+
+The line `nobody may use acme/token_bucket.Bucket.borrowing` bans borrowing alone, but only from the
+package with that name. It doesn't stop a library that has added this one under another scope, if
+you've granted that library borrowing.
+
+Under either ban you can still change a bucket's limits, switch it to strict, and start a strict one
+from a balance. A ban is on where borrowing starts, so a library that its user hands a borrowing
+bucket or mode can give that mode to other buckets.
+
+## The calls
 | Call | What it does |
 |-|-|
-| `Bucket(limits, now_ns)` | Makes a full, strict bucket. A packet up to `max_packet` conforms once the bucket holds its whole size. |
-| `Bucket.borrowing(limits, now_ns)` | Makes a full bucket that lends. See below. |
+| `Bucket(limits, now_ns)` | Makes a full, strict bucket. |
+| `Bucket.borrowing(limits, now_ns)` | Makes a full bucket that borrows. |
 | `Bucket.with_balance(limits, mode, balance, now_ns)` | Makes a bucket in either mode that holds a stated balance. See Restarting. |
 | `admit(size, arrival_ns)` | Refills, says whether the packet conforms, and takes its size if it does. |
 | `earliest_ns(size)` | Returns the first time from `latest_ns` on at which the packet would conform, or none if it never would under the current limits and mode. |
 | `refill(now_ns)` | Brings the bucket up to a time, with no packet. |
 | `balance()` | Returns the balance at `latest_ns`, rounded down. The bucket keeps the fraction. |
-| `change_limits(limits, now_ns)` | Refills, and follows new limits from then on. See below. |
-| `switch_mode(mode, now_ns)` | Refills, and turns borrowing on or off from then on. See below. |
+| `change_limits(limits, now_ns)` | Refills, and follows new limits from then on. See Changing limits or mode. |
+| `switch_mode(mode, now_ns)` | Refills, and turns borrowing on or off from then on. See the same section. |
 | `mode()` | Returns the mode, as `switch_mode` and `with_balance` take it. The field `may_borrow` says which it is. |
 
 - **Times** are Ints of nanoseconds on any clock that never goes back, such as `FineClock.nanos()`
@@ -48,13 +124,17 @@ demo/main.stet has a meter and a shaper in both modes. Build it with
   given. `admit`, `refill`, `change_limits` and `switch_mode` fail with `TimeWentBack` for an
   earlier one, and change nothing. To judge a straggler as if it had only just arrived, pass
   `max(arrival_ns, bucket.latest_ns)`. Don't pass a time that a sender chose, since one far in the
-  future stops all refills until then. Restarting, below, has the way back.
+  future stops all refills until then. Only a new bucket recovers, as Restarting shows.
 - **Rates** are per second, unless you set `period_ns`. For three tokens a minute, write
   `Limits { rate: 3, period_ns: 60_000_000_000, burst: 3, max_packet: 1 }`.
 - **Sizes and limits** are `Tokens`, which is any Int from 0 up. Passing a negative number panics in
   your code, so check one from outside with `Tokens.of(n)`. The exception is `period_ns`, which has
   to be at least 1, so check that with `Period.of(n)`.
-- **A Bucket is a plain value,** and a copy has its own tokens. Pass it with `edit` to spend from it.
+- **A Bucket is a plain value,** and a copy has its own tokens. Pass it with `edit` to spend from
+  it.
+- **If threads share a bucket, read the clock while you hold its lock,** or treat their packets as
+  stragglers. Otherwise a thread with a later time can get there first, and the call fails with
+  `TimeWentBack`, even on a clock that never goes back.
 
 ## Shaping
 A shaper holds each packet until it conforms. Wait until the link can take the packet, read the
@@ -143,10 +223,6 @@ sent 1000
   the burst. Admitting at a time that's still to come makes a change fail until then.
 - **Wait for the link before you admit, and not after.** A packet that's admitted and then blocked
   leaves together with the burst that's earned meanwhile.
-- **Wake the shaper after a change of limits or a switch of mode,** as its packet may now conform
-  sooner, later or not at all.
-- **A bucket that borrows may refuse a change.** Then try it again just before each `admit`, as in
-  Changing plan.
 
 ## Getting the whole rate
 What's earned while the bucket is full is lost, so it needs room for what's earned while a shaper
@@ -189,9 +265,8 @@ That prints:
 - **That's enough for even traffic.** For a meter, add any bunching that you mean to allow.
 - **Work it out again when you change limits,** as it goes by the rate and the maximum packet.
 
-## Changing limits
-`change_limits` gives a bucket a new rate, period, burst and maximum packet, and keeps its balance
-and its mode. You can call it in a project that forbids borrowing.
+## Changing limits or mode
+`change_limits` gives a bucket a new rate, period, burst and maximum packet, and keeps its mode.
 
 ```stet
 import acme/token_bucket { Bucket, Limits }
@@ -204,7 +279,7 @@ fn main() {
   bucket.change_limits(Limits { ..bucket.limits, rate: 100 }, 500_000_000)
   Console.print("{bucket.balance()} carried over, at a rate of {bucket.limits.rate}")
 
-  // An earliest time from before the change is out of date, so ask again.
+  // The next packet's earliest time now goes by the new rate.
   if bucket.earliest_ns(1500) is some(time_ns) { Console.print("next at {time_ns} ns") }
 }
 ```
@@ -215,64 +290,12 @@ conforms, with 500 left
 next at 5500000000 ns
 ```
 
-- **Call it when the time comes.** The bucket earns under the old limits up to `now_ns`, which
-  becomes `latest_ns`, so a change can't be booked ahead.
-- **Start from `..bucket.limits`** to keep the limits that you don't name. Without it, a period that
-  you leave out goes back to one second.
-- **The balance carries over,** with its fraction of a token and any debt. A higher burst adds
-  nothing. A burst below the balance cuts the balance to it, for good.
-- **A different period** of P nanoseconds rounds the balance down to a multiple of 1/P of a token,
-  so a debt rounds away from zero. If you change limits often, keep one period, and nothing is
-  rounded.
-- **A rate of zero** pauses earning. What's held can still be spent.
-- **A shaper must ask again** for `earliest_ns` after a change, even for a packet that had none. The
-  packet may now conform sooner, later or not at all.
-- **`:too_large` means too large under the current limits.** A change can make such a packet fit, or
-  make one that's waiting too large.
-- **A debt that's more than the new maximum packet** makes the whole change fail with `DebtTooDeep`,
-  and leaves the bucket as it was. Its `earliest_ns` is the first time at which the same change
-  would be accepted, if nothing else were done first. That's none if the current rate is zero, or
-  the time wouldn't fit in an Int. Only a bucket that borrows can be refused this way. Try again
-  before you admit each packet, as in Changing plan, or a busy sender can put it off forever.
-
-## Borrowing
-In a bucket that borrows, any packet up to `max_packet` conforms as long as the balance isn't
-negative, even one that's larger than the burst. That may leave a debt of up to one maximum packet.
-Until refills have repaid all of it, nothing conforms, not even an empty packet.
-
-So a lower maximum packet may have to wait:
+`switch_mode` gives a bucket another mode, and keeps its limits. Pass `Mode.strict()` to turn
+borrowing off. To turn it on, pass the `mode()` of any bucket that borrows. The first of those has
+to come from `Bucket.borrowing`, so forbidding that forbids the switch too.
 
 ```stet
-import acme/token_bucket { Bucket, DebtTooDeep, Limits }
-
-fn main() {
-  var bucket = Bucket.borrowing(Limits { rate: 1000, burst: 500, max_packet: 1500 }, 0)
-  Console.print("{bucket.admit(1500, 0)}, with {bucket.balance()} left")
-
-  for now_ns in [100_000_000, 400_000_000] {
-    bucket.change_limits(Limits { ..bucket.limits, max_packet: 600 }, now_ns) catch DebtTooDeep(e) {
-      if e.earliest_ns is some(retry_ns) { Console.print("try again at {retry_ns} ns") }
-      continue
-    }
-
-    Console.print("changed, with {bucket.balance()} left")
-  }
-}
-```
-That prints:
-```text
-conforms, with -1000 left
-try again at 400000000 ns
-changed, with -600 left
-```
-
-## Turning borrowing on or off
-`switch_mode` gives a bucket another mode, and keeps its limits and its exact balance. Pass
-`Mode.strict()` to turn borrowing off. To turn it on, pass the `mode()` of any bucket that borrows.
-The first of those has to come from `Bucket.borrowing`, so forbidding that forbids the switch too.
-
-```stet
-import acme/token_bucket { Bucket, Limits, Mode, StillInDebt }
+import acme/token_bucket { Bucket, DebtTooDeep, Limits, Mode, StillInDebt }
 
 fn main() {
   limits = Limits { rate: 1000, burst: 2000, max_packet: 1500 }
@@ -282,14 +305,18 @@ fn main() {
   // A mode holds no limits or tokens, so this one will do for any bucket.
   borrowing = Bucket.borrowing(limits, 0).mode()
   bucket.switch_mode(borrowing, 100_000_000)
-
-  // An earliest time from before the switch is out of date, so ask again.
   if bucket.earliest_ns(1500) is some(time_ns) { Console.print("next at {time_ns} ns") }
   Console.print("{bucket.admit(1500, 100_000_000)}, with {bucket.balance()} left")
 
-  for now_ns in [500_000_000, 1_000_000_000] {
+  // The debt holds up a lower maximum packet, and then a switch back to strict.
+  for now_ns in [100_000_000, 400_000_000, 1_000_000_000] {
+    bucket.change_limits(Limits { ..limits, max_packet: 600 }, now_ns) catch DebtTooDeep(e) {
+      if e.earliest_ns is some(retry_ns) { Console.print("can change at {retry_ns} ns") }
+      continue
+    }
+
     bucket.switch_mode(Mode.strict(), now_ns) catch StillInDebt(e) {
-      if e.earliest_ns is some(retry_ns) { Console.print("try again at {retry_ns} ns") }
+      if e.earliest_ns is some(retry_ns) { Console.print("can switch at {retry_ns} ns") }
       continue
     }
 
@@ -302,25 +329,43 @@ That prints:
 conforms, with 500 left
 next at 100000000 ns
 conforms, with -900 left
-try again at 1000000000 ns
+can change at 400000000 ns
+can switch at 1000000000 ns
 may borrow: false, with 0 left
 ```
 
-- **Call it when the time comes.** The bucket earns up to `now_ns`, which becomes `latest_ns`.
-  Asking for the mode that it already has is just a refill.
-- **A shaper must ask again** for `earliest_ns` after a switch, even for a packet that had none. One
-  that's larger than the burst may become too large, or stop being too large.
-- **Borrowing can't be turned off during a debt,** since a strict balance is never negative. The
-  switch fails with `StillInDebt`, and leaves the bucket as it was, still borrowing. Its
-  `earliest_ns` is the first time at which the switch would be accepted, if nothing else were done
-  first. That's none if the rate is zero, or the time wouldn't fit in an Int.
-- **After a refusal, try again before you admit each packet,** as the next section shows.
+These points go for both calls.
+
+- **Call it when the time comes.** The bucket earns under the old limits up to `now_ns`, which
+  becomes `latest_ns`, so neither call can be booked ahead. Giving the limits or the mode that it
+  already has is just a refill, even during a debt.
+- **The balance carries over,** with its fraction of a token and any debt.
+- **Wake any shaper afterward, and have it ask again** for `earliest_ns`, even for a packet that had
+  none. The packet may now conform sooner, later or not at all.
+- **`:too_large` means too large under the current limits and mode.** Either call can make such a
+  packet fit, or make one that's waiting too large.
+- **A debt can make the whole call fail,** and leave the bucket as it was. A change fails with
+  `DebtTooDeep` if the debt is more than the new maximum packet, and a switch to strict fails with
+  `StillInDebt` if there's any debt. The failure's `earliest_ns` is the first time at which the same
+  call would be accepted, if nothing else were done first. That's none if the current rate is zero,
+  or the time wouldn't fit in an Int. Changing plan, below, says what to do next.
+
+These are only about limits.
+
+- **Start from `..bucket.limits`** to keep the limits that you don't name. Without it, a period that
+  you leave out goes back to one second.
+- **A higher burst adds nothing,** and a burst below the balance cuts the balance to it, for good.
+- **A different period** of P nanoseconds rounds the balance down to a multiple of 1/P of a token,
+  so a debt rounds away from zero. If you change limits often, keep one period, and nothing is
+  rounded.
+- **A rate of zero** pauses earning, and a later rate earns nothing for the pause. What's held can
+  still be spent.
 
 ## Changing plan
-A debt can hold up a change of limits or a switch, and a busy sender borrows again as soon as it's
-repaid. So keep the plan that was refused, and **try it again just before you admit each packet, at
-that packet's time.** Nothing conforms during a debt, so the new plan is in force before another
-packet conforms.
+A plan is a set of limits and a mode. A busy sender borrows again as soon as its debt is repaid, and
+so could put off a new plan forever. So in a meter or a shaper, keep the plan that was refused, and
+**try it again just before you admit each packet, at that packet's time.** Nothing conforms during a
+debt, so the new plan is in force before another packet conforms.
 
 ```stet
 import acme/token_bucket { Bucket, Limits, Mode, Tokens, Verdict }
@@ -451,28 +496,6 @@ next at 1000000000 ns
   `bucket.limits` and `bucket.mode()`. The bad time has filled the bucket and repaid any debt, so
   don't go by its `balance()`. Unless you know the true one, start from the lowest.
 
-## Forbidding borrowing
-To forbid borrowing in all of your project, and in the libraries that it uses, add this block to
-your package.stet.
-
-    limits
-      nobody may use other opt-outs
-
-That bans other packages' opt-outs too. To keep one that you need, add a line that names it, such as
-`only src/main may use system.any_path`. The ban doesn't cover your tests.
-
-A program can have only one `limits` block, so if you have any already, put the `nobody` line in
-those. A block with a path, such as `limits src/main.stet`, covers only what's at that path. So each
-of your other programs and web pages then needs the line in a block of its own.
-
-The line `nobody may use acme/token_bucket.Bucket.borrowing` bans borrowing alone, but only from the
-package with that name. It doesn't stop a library that has added this one under another scope, if
-you've granted that library borrowing.
-
-Under either ban you can still switch a bucket to strict, and start a strict one from a balance. A
-ban is on where borrowing starts, so a library that its user hands a borrowing bucket or mode can
-give that mode to other buckets.
-
 ## What's proved
 These hold for all limits, sizes and times. They rest on the claims of Stet's std, such as those of
 its 128-bit arithmetic. The rate, the burst, the maximum packet and the mode are those in force at
@@ -493,8 +516,7 @@ the time.
 - `earliest_ns` is neither early nor late by a nanosecond.
 - Whatever has been sent or borrowed, any packet that isn't too large conforms once the rate has had
   time to earn one maximum packet, counting from `latest_ns`. That's if no other packet is taken
-  first and the limits and the mode stay the same, so small packets can keep a large one out of a
-  strict bucket.
+  first and the limits and the mode stay the same.
 
 **Traffic, while the limits and the mode stay the same**
 - The packets that conform in any stretch of time add up to no more than one burst plus what the

@@ -1,11 +1,8 @@
 #!/bin/sh
-# Builds each example in README.md as an importer would, and checks that it prints the block of text
-# that follows it. The README's advice is tested and proved on the copies in examples/, so this
-# also checks that each of those is one of the examples.
+# Follows the commands in README.md that make a program, and checks that each of its examples then
+# prints the block of text that follows it. The README's advice is tested and proved on the copies
+# in examples/, so this also checks that each of those is one of the examples.
 . test/support.sh
-
-start_project project "$package" acme/token_bucket
-mkdir src
 
 # Prints block number $2 of those in the language $1.
 block() {
@@ -15,11 +12,16 @@ block() {
   ' "$package/README.md"
 }
 
+# The commands make their program beside the package, so they're run in a copy of it.
+start_copy token_bucket
+block sh 1 > "$work/set_up"
+block sh 2 > "$work/run"
+. "$work/set_up"
+
 examples=$(grep -c '^```stet$' "$package/README.md")
 for number in $(seq "$examples"); do
   block stet "$number" > src/main.stet
-  stet build --dev -o program
-  ./program > printed
+  sh "$work/run" > printed
   block text "$number" | diff - printed
   sed 's|^import acme/|import |' src/main.stet > "example_$number"
 done
@@ -35,7 +37,7 @@ is_an_example() {
 
 for file in "$package"/examples/*.stet; do
   if [ "${file##*/}" != proved.stet ] && ! is_an_example "$file"; then
-    echo "README.md doesn't show examples/${file##*/} as it is, or the file doesn't say that it does."
+    echo "README.md doesn't show examples/${file##*/} as it is, or the file doesn't say so."
     exit 1
   fi
 done
