@@ -497,98 +497,72 @@ next at 1000000000 ns
   don't go by its `balance()`. Unless you know the true one, start from the lowest.
 
 ## What's proved
-These hold for all limits, sizes and times. They rest on the claims of Stet's std, such as those of
-its 128-bit arithmetic. The rate, the burst, the maximum packet and the mode are those in force at
-the time.
+These hold for all limits, sizes and times, and go by the limits and the mode in force at the time.
+They rest on the claims of Stet's std. `stet prove --list-claims` prints their exact terms.
 
-**The balance**
-- A refill adds exactly the rate times the time that has passed, up to the burst. Splitting an
-  interval at any times leaves the very same bucket as refilling it whole, and so does offering it
-  packets that are refused.
-- The balance never exceeds the burst. It never falls below zero in a strict bucket, or below minus
-  one maximum packet in a borrowing one.
-- `balance` returns the exact balance, rounded down.
-
-**Packets**
-- A packet conforms exactly when it's no larger than the maximum packet, and the balance is at least
-  its size, or at least zero if the bucket borrows. It then costs exactly its size, and otherwise
-  nothing. It's `:too_large` exactly when a full bucket would refuse it.
-- `earliest_ns` is neither early nor late by a nanosecond.
-- Whatever has been sent or borrowed, any packet that isn't too large conforms once the rate has had
-  time to earn one maximum packet, counting from `latest_ns`. That's if no other packet is taken
-  first and the limits and the mode stay the same.
-
-**Traffic, while the limits and the mode stay the same**
-- The packets that conform in any stretch of time add up to no more than one burst plus what the
-  rate earns in that time, plus one maximum packet if the bucket borrows.
-- A shaper that offers a packet at its earliest time, or later, is never refused it.
-- With the burst that `enough_burst` gives, or more, a shaper whose packets are all waiting is done
-  within one tick and one late wakeup of when the rate has paid for them all. That's if it only
-  loses time when it has to wait, and then less than a tick plus the lateness that you gave.
-- With that burst, a meter that starts full refuses nothing of a stream in which each packet is
-  within the maximum, and comes once the rate has paid for the one before. That's if its clock is
-  always less than a tick behind.
-
-**Changes of limits, and switches of mode**
-- A change carries over the exact balance, less only the cut to the new burst and the rounding to a
-  different period. Giving the same limits again leaves the very same bucket as a refill.
-- A switch sets the mode that it's given, and keeps the limits and the exact balance. Switching any
-  number of times, and then back to the mode that you began with, leaves the very same bucket as a
-  refill.
-- Once a switch to the other mode is accepted, so is any change that comes next at the same time.
-- However often you change or switch, the packets that conform in any stretch of time add up to no
-  more than the exact balance at its start, plus what each rate earned while in force. If the bucket
-  borrows at the end of the stretch, add the maximum packet in force then.
-
-**Changes of plan, made as shown above**
-- Once a move is asked for, no packet above the new maximum conforms. After any packet whose time
-  hasn't gone back, the move is finished, unless that packet was refused and there's still a debt.
-- A paused bucket's debt is repaid at the new plan's rate, from when the move is asked for. A second
+- **Refills are exact.** They add the rate times the time that has passed, up to the burst, however
+  the interval is split and whatever packets are refused on the way.
+- **The balance stays in bounds.** It never exceeds the burst, or falls below zero in a strict
+  bucket, or below minus one maximum packet in one that borrows. `balance` rounds it down.
+- **Packets are judged by the rules of the two modes.** One that conforms costs exactly its
+  size, and any other costs nothing. If nothing else is done first, a packet conforms exactly from
+  its `earliest_ns` on, and one that isn't too large waits no longer than the rate takes to earn a
+  maximum packet.
+- **Traffic is bounded.** Under one plan, what conforms in any stretch of time is at most one burst
+  plus what the rate earns, plus one maximum packet if the bucket borrows. Across changes and
+  switches, it's at most the balance at the start plus what each rate earns, plus the last maximum
+  packet if the bucket ends up borrowing. That also holds across restarts, if each is from the
+  latest `balance()`, with the same limits and mode, at `latest_ns` or later.
+- **The burst from `enough_burst` is enough.** A shaper with a backlog is done within a tick and a
+  late wakeup of when the rate has paid for it, if it only loses time when it has to wait, and then
+  less than those two. A meter that starts full, on a clock that's less than a tick behind, refuses
+  no packet within the maximum, if each comes once the rate has paid for the one before.
+- **Changes, switches and `with_balance` give exactly the balance that's described above.** Once a
+  switch to the other mode is accepted, so is any change that comes next at the same time.
+- **No sender can put off a move that's made as shown.** From when it's asked for, no packet above
+  the new maximum conforms, and each packet whose time hasn't gone back finishes it, unless that
+  packet is refused and there's still a debt. A paused debtor repays at the new rate, and a second
   try finishes the move exactly when what's left is a debt that the new plan allows.
-
-**Restarts**
-- `Bucket.with_balance` gives exactly the limits, the mode, the time and the balance that you state,
-  less the cut to the burst. It fails exactly when the debt is deeper than the mode allows.
-- Restoring what was saved, as shown above, always works, and keeps the limits and the mode. It
-  starts with no more than was held at the save, and loses less than one token.
-- The bound on traffic across changes and switches also holds across any number of restarts, if each
-  is from the latest `balance()`, with the same limits and mode, at `latest_ns` or later.
-
-**Failures of the package's own calls**
-- `admit`, `refill`, `change_limits` and `switch_mode` fail with `TimeWentBack` exactly when the time
-  goes back, whatever the debt. It holds the two times.
-- Otherwise a change fails exactly when the debt is more than the new maximum packet, and a switch
-  fails exactly when it would turn borrowing off during a debt. The time to try again is neither
-  early nor late by a nanosecond, and is none only if no time would do.
-- A call that fails changes nothing.
-- No call panics, overflows or runs forever. A negative size or limit, or a period of 0, panics in
-  your own code before the call.
-
-**Every public method of `Bucket`**
-- None turns the bucket's time back, or adds more than the rate has earned. None takes anything
-  while it's in debt, apart from the rounding to a different period.
-- Only `change_limits` changes its limits, and only `switch_mode` changes its mode.
-- A method that's added later has to prove these too, but only for the bucket that it's called on.
-  They wouldn't cover a bucket that's passed as an argument, or one that's built and returned.
-
-All borrowing goes back to a call of `Bucket.borrowing`, but only part of that is proved. A bucket or
-a mode that borrows always holds a private value, called a permit, and no other function that
-token_bucket.stet offers can call for a new one. That nothing else makes a permit, and that a ban
-works, is only tested.
+- **A restart that's made as shown always works.** It keeps the limits and the mode, gains nothing,
+  and loses less than one token.
+- **The package's own calls fail exactly when this page says,** and then change nothing. A time to
+  try again is neither early nor late. None of them panics, overflows or runs forever.
+- **Every public method keeps to the same rules.** None turns its bucket's time back, adds more than
+  was earned, or takes anything during a debt, apart from rounding to a different period. Only
+  `change_limits` changes the limits, and only `switch_mode` changes the mode.
+- **Borrowing needs a private value, called a permit,** and of the functions that token_bucket.stet
+  offers, only `Bucket.borrowing` can call for a new one.
 
 ## What's only tested
-- That the compiler refuses a project that makes, restarts or switches a bucket to borrow after
-  forbidding it, whether by itself or through a library, and that such a project can still change
-  limits, switch to strict and start a strict bucket from a balance (test/ban.sh).
-- That no constant, default or other module gets a permit, that permit.stet has no second way to
-  make one, and that the package offers no wrapper of `Bucket.borrowing` (test/back_doors.sh).
-- That the shaper above admits each packet at the time when it leaves, so that the bounds on traffic
-  hold for the link whatever the stalls, and that limits can change while it waits
-  (examples/shaper.tests).
-- That the first packet after a debt is judged wholly by the new plan, and that a debt that would
-  outlast the clock is treated as a paused one (examples/plans.tests).
-- That `enough_burst` gives a burst for ordinary limits, and not a needlessly large one
+- The compiler refuses a project that makes, restarts or switches a bucket to borrow after
+  forbidding it, by itself or through a library, and still allows the strict calls (test/ban.sh).
+- No constant, default or other module gets a permit, permit.stet has no second way to make one, and
+  the package offers no wrapper of `Bucket.borrowing` (test/back_doors.sh).
+- The shaper above admits each packet at the time when it leaves, so the bounds on traffic hold for
+  the link whatever the stalls, and limits can change while it waits (examples/shaper.tests).
+- The first packet after a debt is judged wholly by the new plan, and a debt that would outlast the
+  clock is treated as a paused one (examples/plans.tests).
+- `enough_burst` gives a burst for ordinary limits, and not a needlessly large one
   (examples/burst.tests).
-- That the examples above print what they say, and that those in examples/ are the same code
+- The commands in Getting started work, and the examples print what they say
   (test/readme_examples.sh).
-- That the period is one second by default, how the failures are worded, and the demo.
+- The default period of one second, the wording of the failures and the demo are only tested too.
+
+## Working on the package
+To check a change, run `stet prove --thorough`, and then `stet test --thorough --scripts`.
+
+| Where | What it holds |
+|-|-|
+| token_bucket.stet | All that importers can call, with the claims about each call. |
+| permit.stet | The permit that a bucket needs in order to borrow. |
+| proved.stet | The laws about several calls, by subject. |
+| test/ | The package's tests, their helpers and the slow model, and the scripts that check the ban and this page. |
+| examples/ | Copies of four of this page's examples, with their tests and laws. They have to match this page. |
+| demo/ | A program that runs a meter and a shaper in both modes. |
+| common/ | The `Packet` that the laws and the demo share. |
+| proofs/ | Proofs that Stet has saved, to find them again sooner. |
+| NOTES.md | The rules that must always hold, and those that this page leaves out. |
+
+A public method that you add to `Bucket` has to prove what's said of every method above, but only
+for the bucket that it's called on. That doesn't cover a bucket that's passed as an argument, or one
+that's built and returned.
