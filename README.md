@@ -506,13 +506,13 @@ They rest on the claims of Stet's std. `stet prove --list-claims` prints their e
   bucket, or below minus one maximum packet in one that borrows. `balance` rounds it down.
 - **Packets are judged by the rules of the two modes.** One that conforms costs exactly its
   size, and any other costs nothing. If nothing else is done first, a packet conforms exactly from
-  its `earliest_ns` on, and one that isn't too large waits no longer than the rate takes to earn a
-  maximum packet.
+  its `earliest_ns` on. Unless it's too large, it conforms once the rate has had time to earn one
+  maximum packet, counting from `latest_ns`.
 - **Traffic is bounded.** Under one plan, what conforms in any stretch of time is at most one burst
   plus what the rate earns, plus one maximum packet if the bucket borrows. Across changes and
-  switches, it's at most the balance at the start plus what each rate earns, plus the last maximum
-  packet if the bucket ends up borrowing. That also holds across restarts, if each is from the
-  latest `balance()`, with the same limits and mode, at `latest_ns` or later.
+  switches, it's at most the exact balance at the start plus what each rate earns, plus the last
+  maximum packet if the bucket ends up borrowing. That also holds across restarts, if each is from
+  the latest `balance()`, with the same limits and mode, at `latest_ns` or later.
 - **The burst from `enough_burst` is enough.** A shaper with a backlog is done within a tick and a
   late wakeup of when the rate has paid for it, if it only loses time when it has to wait, and then
   less than those two. A meter that starts full, on a clock that's less than a tick behind, refuses
