@@ -544,6 +544,7 @@ They rest on the claims of Stet's std. `stet prove --list-claims` prints their e
   clock is treated as a paused one (examples/plans.tests).
 - `enough_burst` gives a burst for ordinary limits, and not a needlessly large one
   (examples/burst.tests).
+- An importer can prove that its use of every call never panics (test/importer_proofs.sh).
 - The commands in Getting started work, and the examples print what they say
   (test/readme_examples.sh).
 - The default period of one second, the wording of the failures and the demo are only tested too.
@@ -556,7 +557,7 @@ To check a change, run `stet prove --thorough`, and then `stet test --thorough -
 | token_bucket.stet | All that importers can call, with the claims about each call. |
 | permit.stet | The permit that a bucket needs in order to borrow. |
 | proved.stet | The laws about several calls, by subject. |
-| test/ | The package's tests, their helpers and the slow model, and the scripts that check the ban and this page. |
+| test/ | The package's tests, their helpers and the slow model, and the scripts that check the ban, an importer's proofs and this page. |
 | examples/ | Copies of four of this page's examples, with their tests and laws. They have to match this page. |
 | demo/ | A program that runs a meter and a shaper in both modes. |
 | common/ | The `Packet` that the laws and the demo share. |

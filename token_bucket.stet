@@ -98,11 +98,6 @@ pub fn Mode.strict() -> Mode {
   Mode { may_borrow: false }
 }
 
-// Returns the most that a bucket in this mode may owe under the given limits.
-fn Mode.deepest_debt(self, limits: Limits) -> Tokens {
-  if @may_borrow { limits.max_packet } else { 0 }
-}
-
 // Amounts are counted in parts, and a token is `period_ns` parts. Each nanosecond then adds exactly
 // `rate` parts, so a refill has nothing to round.
 pub type Bucket {
@@ -141,7 +136,7 @@ pub fn Bucket.new(limits: Limits, now_ns: Int) -> Bucket {
   claim result.limits == limits and result.latest_ns == now_ns and not result.may_borrow
   claim result.exact_balance() == limits.parts(limits.burst)
 
-  make_bucket(limits, Mode.strict(), u128.zero, now_ns)
+  full_bucket(limits, Mode.strict(), now_ns)
 }
 
 // Makes a full bucket that lends. Any packet up to `max_packet` conforms while the balance isn't
@@ -151,7 +146,7 @@ pub restricted fn Bucket.borrowing(limits: Limits, now_ns: Int) -> Bucket {
   claim result.limits == limits and result.latest_ns == now_ns and result.may_borrow
   claim result.exact_balance() == limits.parts(limits.burst)
 
-  make_bucket(limits, Mode { may_borrow: true, permit: permit.issue() }, u128.zero, now_ns)
+  full_bucket(limits, Mode { may_borrow: true, permit: permit.issue() }, now_ns)
 }
 
 // Makes a bucket that holds `balance` whole tokens at `now_ns`, and earns from then on, as after a
@@ -170,9 +165,10 @@ pub fn Bucket.with_balance(limits: Limits, mode: Mode, balance: Int, now_ns: Int
       and result.exact_balance() == limits.parts(min(balance, limits.burst))
   }
 
-  lowest = -mode.deepest_debt(limits)
+  lowest = if mode.may_borrow { -limits.max_packet } else { 0 }
   if balance < lowest { fail BalanceTooLow { given: balance, lowest } }
-  make_bucket(limits, mode, limits.shortfall_at(min(balance, limits.burst)), now_ns)
+  shortfall = limits.shortfall_at(min(balance, limits.burst))
+  Bucket { ..full_bucket(limits, mode, now_ns), shortfall }
 }
 
 // Returns the balance at `latest_ns`, rounded down to whole tokens, so any debt is negative. The
@@ -324,7 +320,7 @@ pub fn Bucket.switch_mode(edit self, mode: Mode, now_ns: Int) fails TimeWentBack
     }
   }
 
-  self = make_bucket(@limits, mode, @shortfall, now_ns)
+  self = Bucket { ..full_bucket(@limits, mode, now_ns), shortfall: @shortfall }
 }
 
 // Returns a copy that's refilled up to `now_ns`, or fails if that would still owe more than `debt`.
@@ -339,10 +335,14 @@ fn Bucket.refilled_owing_at_most(self, debt: Tokens, now_ns: Int) -> Bucket
 }
 
 // This is the only place where a bucket is given a mode.
-fn make_bucket(limits: Limits, mode: Mode, shortfall: U128, latest_ns: Int) -> Bucket {
-  proved require shortfall.value() <= limits.parts(limits.burst + mode.deepest_debt(limits))
-
-  Bucket { limits, may_borrow: mode.may_borrow, latest_ns, shortfall, current_mode: mode }
+fn full_bucket(limits: Limits, mode: Mode, latest_ns: Int) -> Bucket {
+  Bucket {
+    limits,
+    may_borrow: mode.may_borrow,
+    latest_ns,
+    shortfall: u128.zero,
+    current_mode: mode,
+  }
 }
 
 // Returns the shortfall that stands for this balance under other limits, rounded up to their parts.
